@@ -1,0 +1,39 @@
+// What nodes say to each other. A node's rules take one message and add actions to an outbox, and
+// never see a clock, a disk or another node. Timers and finished writes come back as messages.
+import ./blocks { Attempt, Block, ProducerId, ReaderId }
+
+// How long a node waits for an answer before it asks again.
+pub const retry_interval = 1s
+
+pub type Message =
+  | to_coordinator(ToCoordinator)
+  | to_worker(Size, ToWorker)
+  | to_merger(Size, ToMerger)
+  | to_reader(ReaderId, ToReader)
+
+pub type ToCoordinator = finished(Attempt)
+
+pub type ToWorker =
+  | run(Attempt)
+  | acknowledged(Attempt)
+  | fetch_original(Attempt, ReaderId)
+  | computed(Attempt)       // from a timer
+  | output_stored(Attempt)  // from the disk
+  | report_due(Attempt)     // from a timer
+
+pub type ToMerger = push(Block)
+
+pub type ToReader = original(Block)
+
+// Something that a reader asks for, which takes one disk read.
+pub type Fetch = chunk(Size) | original(ProducerId)
+
+pub data Read { reader: ReaderId, fetch: Fetch, blocks: Size }
+
+pub type Action =
+  | send(Message)  // The network may lose, repeat or delay it.
+  | set_timer(Duration, Message)
+  | write(blocks: Size, done: Message)  // The node gets `done`, unless it crashes first.
+  | read(Read, reply: Message)          // The reply is sent once the disk has done the read.
+
+pub type Outbox = List<Action>

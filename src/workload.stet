@@ -1,0 +1,56 @@
+// The viewing log, and how each attempt to process it goes. Both follow from the seed alone, so
+// they don't depend on what the network does.
+import random
+import ./blocks { Attempt, ReaderId }
+
+pub type Percent = F64 where 0.0 <= it <= 100.0, "has to be from 0 to 100"
+
+// For a failure that would stop a job from ever finishing if it happened every time.
+pub type PercentBelow100 = F64 where 0.0 <= it < 100.0, "has to be at least 0 and less than 100"
+
+// Each use of randomness has its own stream, so that changing one doesn't disturb the others.
+pub type Stream = log | attempts | network | crashes
+
+pub fn Stream.rng(self, seed: Int) -> random.Rng { random.stream(seed, Int(self)) }
+
+const straggler_slowdown = 5
+
+pub data Workload { seed: Int, stragglers: Percent = 0.0, task_failures: PercentBelow100 = 0.0 }
+
+pub data Fate {
+  duration: Duration,
+  dies_after: Size?,  // how many blocks it pushes before it dies, if it does
+}
+
+// The minutes of the reader's title in the producer's part of the log. Viewers keep watching, so
+// each attempt finds more than the one before, and counting the wrong one shows in the total.
+pub fn Workload.minutes(self, attempt: Attempt, reader: ReaderId) -> Size {
+  var rng = @rng_for(:log, attempt.producer, reader)
+  rng.between(1, 600) + attempt.number * rng.between(1, 30)
+}
+
+pub fn Workload.fate(self, attempt: Attempt, readers: Size) -> Fate {
+  var rng = @rng_for(:attempts, attempt.producer, attempt.number)
+  usual = Duration.from_ms(rng.between(1_000, 3_000))
+  Fate {
+    duration: if rng.chance(@stragglers / 100.0) { usual * straggler_slowdown } else { usual },
+    dies_after: if rng.chance(@task_failures / 100.0) { rng.between(0, readers) } else { none },
+  }
+}
+
+fn Workload.rng_for(self, stream: Stream, first: Int, second: Int) -> random.Rng {
+  var outer = stream.rng(@seed)
+  var inner = random.stream(outer.next(), first)
+  random.stream(inner.next(), second)
+}
+
+test "a later attempt always finds more minutes" (
+  seed: Int,
+  producer: u16,
+  number: u8,
+  reader: u16,
+) {
+  workload = Workload { seed }
+  expect workload.minutes(Attempt { producer, number }, reader)
+    < workload.minutes(Attempt { producer, number: Int(number) + 1 }, reader)
+}
