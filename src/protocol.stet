@@ -1,6 +1,6 @@
 // What nodes say to each other. A node's rules take one message and add actions to an outbox, and
 // never see a clock, a disk or another node. Timers and finished writes come back as messages.
-import ./blocks { Attempt, Block, ProducerId, ReaderId }
+import ./blocks { Attempt, Block, Manifest, ProducerId, ReaderId }
 
 // How long a node waits for an answer before it asks again.
 pub const retry_interval = 1s
@@ -11,7 +11,7 @@ pub type Message =
   | to_merger(Size, ToMerger)
   | to_reader(ReaderId, ToReader)
 
-pub type ToCoordinator = finished(Attempt)
+pub type ToCoordinator = finished(Attempt) | sealed(ReaderId, Frozen<Manifest>)
 
 pub type ToWorker =
   | run(Attempt)
@@ -21,9 +21,14 @@ pub type ToWorker =
   | output_stored(Attempt)  // from the disk
   | report_due(Attempt)     // from a timer
 
-pub type ToMerger = push(Block)
+pub type ToMerger =
+  | push(Block)
+  | seal(ReaderId)
+  | fetch_chunk(ReaderId, index: Size)
+  | chunk_stored(ReaderId, file_size: Size)  // from the disk
+  | seal_stored(ReaderId)                    // from the disk
 
-pub type ToReader = original(Block)
+pub type ToReader = chunk(index: Size, List<Block>) | original(Block)
 
 // Something that a reader asks for, which takes one disk read.
 pub type Fetch = chunk(Size) | original(ProducerId)

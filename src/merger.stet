@@ -1,0 +1,95 @@
+// A merger builds one merged file for each of the readers near it.
+import ./blocks { Block, ReaderId }
+import ./job { Job }
+import ./merged_file { MergedFile }
+import ./protocol { Outbox, Read, ToMerger }
+
+// What became of the pushes that a merger received. These are for the report, so a crash keeps
+// them.
+pub data PushCounts {
+  merged: Int = 0,
+  repeated: Int = 0,
+  too_late: Int = 0,
+  lost_in_crash: Int = 0,
+}
+
+pub type Merger {
+  id: Size,
+  job: Job,
+  pub readonly files: Map<ReaderId, MergedFile> = Map(),
+  pub readonly pushes: PushCounts = PushCounts {},
+}
+  // No message and no crash changes, replaces or removes a sealed file.
+  claim every method {
+    every reader, file in old @files {
+      if file.phase == :sealed { @files.has(reader) and identical(@files[reader], file) }
+    }
+  }
+
+pub fn Merger.new(id: Size, job: Job) -> Merger { Merger { id, job } }
+
+pub fn Merger.receive(edit self, message: ToMerger, edit outbox: Outbox) {
+  match message {
+    :push(block) => @merge(block, edit outbox)
+    :seal(reader) => @seal(reader, edit outbox)
+    :fetch_chunk(reader, index) => @serve(reader, index, edit outbox)
+    :chunk_stored(reader, file_size) => @files[reader].mark_stored(file_size)
+    :seal_stored(reader) => {
+      @files[reader].finish_sealing()
+      @announce(reader, edit outbox)
+    }
+  }
+}
+
+pub fn Merger.crash(edit self) {
+  for _, edit file in @files {
+    size_before = file.blocks.size
+    file.crash()
+    lost = size_before - file.blocks.size
+    @pushes.merged -= lost
+    @pushes.lost_in_crash += lost
+  }
+}
+
+fn Merger.merge(edit self, block: Block, edit outbox: Outbox) {
+  edit file = @files.get_or_insert(block.reader, MergedFile(@job.chunk_size))
+  match file.append(block) {
+    :repeated => @pushes.repeated += 1
+    :too_late => @pushes.too_late += 1
+    :appended => {
+      @pushes.merged += 1
+      size = file.blocks.size
+      if size % file.chunk_size == 0 {
+        outbox.push(:write(file.chunk_size, :to_merger(@id, :chunk_stored(block.reader, size))))
+      }
+
+      // A file with a block from every producer has nothing left to wait for.
+      if size == @job.producers { @seal(block.reader, edit outbox) }
+    }
+  }
+}
+
+// The last write has the unfinished chunk and the list of contents. The disk works in order, so
+// once that's done the earlier chunks are stored too.
+fn Merger.seal(edit self, reader: ReaderId, edit outbox: Outbox) {
+  edit file = @files.get_or_insert(reader, MergedFile(@job.chunk_size))
+  match file.phase {
+    :open => {
+      file.begin_sealing()
+      outbox.push(:write(file.blocks.size % file.chunk_size, :to_merger(@id, :seal_stored(reader))))
+    }
+    :sealing => {}
+    :sealed => @announce(reader, edit outbox)
+  }
+}
+
+fn Merger.announce(self, reader: ReaderId, edit outbox: Outbox) {
+  manifest = @files[reader].manifest() else panic("only a sealed file is announced")
+  outbox.push(:send(:to_coordinator(:sealed(reader, Frozen.of(manifest)))))
+}
+
+fn Merger.serve(self, reader: ReaderId, index: Size, edit outbox: Outbox) {
+  chunk = @files[reader].read_chunk(index) else panic("readers only fetch what a manifest lists")
+  read = Read { reader, fetch: :chunk(index), blocks: chunk.size }
+  outbox.push(:read(read, :to_reader(reader, :chunk(index, chunk))))
+}
