@@ -1,9 +1,13 @@
 // What nodes say to each other. A node's rules take one message and add actions to an outbox, and
 // never see a clock, a disk or another node. Timers and finished writes come back as messages.
-import ./blocks { Attempt, Block, Manifest, ProducerId, ReaderId }
+import ./blocks { Accepted, Attempt, Block, Manifest, ProducerId, ReaderId }
 
 // How long a node waits for an answer before it asks again.
 pub const retry_interval = 1s
+
+// How often a merger is asked for something before the job goes on without it. Other nodes are
+// asked until they answer, since there's no doing without them.
+pub const merger_tries = 5
 
 pub type Message =
   | to_coordinator(ToCoordinator)
@@ -11,7 +15,10 @@ pub type Message =
   | to_merger(Size, ToMerger)
   | to_reader(ReaderId, ToReader)
 
-pub type ToCoordinator = finished(Attempt) | sealed(ReaderId, Frozen<Manifest>)
+pub type ToCoordinator =
+  | finished(Attempt)
+  | sealed(ReaderId, Frozen<Manifest>)
+  | total(ReaderId, minutes: Size)
 
 pub type ToWorker =
   | run(Attempt)
@@ -28,7 +35,11 @@ pub type ToMerger =
   | chunk_stored(ReaderId, file_size: Size)  // from the disk
   | seal_stored(ReaderId)                    // from the disk
 
-pub type ToReader = chunk(index: Size, List<Block>) | original(Block)
+pub type ToReader =
+  | start(Frozen<Accepted>, Frozen<Manifest>)
+  | chunk(index: Size, List<Block>)
+  | original(Block)
+  | fetch_overdue(Fetch, tries: Int)  // from a timer
 
 // Something that a reader asks for, which takes one disk read.
 pub type Fetch = chunk(Size) | original(ProducerId)
