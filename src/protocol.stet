@@ -16,9 +16,13 @@ pub type Message =
   | to_reader(ReaderId, ToReader)
 
 pub type ToCoordinator =
+  | begin
   | finished(Attempt)
   | sealed(ReaderId, Frozen<Manifest>)
   | total(ReaderId, minutes: Size)
+  | attempt_overdue(Attempt)        // from a timer
+  | seal_due(ReaderId, tries: Int)  // from a timer
+  | total_overdue(ReaderId)         // from a timer
 
 pub type ToWorker =
   | run(Attempt)

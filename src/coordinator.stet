@@ -1,0 +1,139 @@
+// The coordinator runs the producers, then has each merged file sealed, and starts its reader.
+import ./acceptance { Acceptance }
+import ./blocks { Attempt, Manifest, ReaderId }
+import ./job { Job }
+import ./protocol { Outbox, ToCoordinator, merger_tries, retry_interval }
+
+// At most this many producers, and later readers, run at once for each worker.
+const tasks_per_worker = 4
+
+// A first attempt gets this long before another is started beside it, a second twice that, and so
+// on.
+const attempt_timeout = 5s
+
+type ReaderState = awaiting_seal | queued | running | done(minutes: Size)
+
+pub type Coordinator {
+  job: Job,
+  pub readonly acceptance: Acceptance,
+  pub readonly attempts_started: Int = 0,
+  pub readonly manifests: Map<ReaderId, Frozen<Manifest>> = Map(),
+  readers: List<ReaderState>,
+  queued_readers: Deque<ReaderId> = Deque(),
+  running_readers: Int = 0,
+  finished_readers: Int = 0,
+}
+  // An accepted attempt is never replaced.
+  claim every method {
+    @acceptance.numbers.size == (old @acceptance).numbers.size
+      and every producer, number in (old @acceptance).numbers {
+        number is none or @acceptance.numbers[producer] == number
+      }
+  }
+
+pub fn Coordinator.new(job: Job) -> Coordinator {
+  Coordinator {
+    job,
+    acceptance: Acceptance(job.producers),
+    readers: List.filled(job.readers, ReaderState.awaiting_seal),
+  }
+}
+
+// Each reader's minutes, or none until all of them have reported.
+pub fn Coordinator.totals(self) -> List<Size>? {
+  if @finished_readers < @job.readers { return none }
+  @readers.filter_map(state => if state is :done(minutes) { minutes } else { none })
+}
+
+pub fn Coordinator.receive(edit self, message: ToCoordinator, edit outbox: Outbox) {
+  match message {
+    :begin => for producer in 0..min(@job.producers, @task_slots()) {
+      @start_attempt(Attempt { producer, number: 0 }, edit outbox)
+    }
+    :attempt_overdue(attempt) => if @acceptance.numbers[attempt.producer] is none {
+      @start_attempt(Attempt { ..attempt, number: attempt.number + 1 }, edit outbox)
+    }
+    :finished(attempt) => @consider(attempt, edit outbox)
+    :seal_due(reader, tries) => @request_seal(reader, tries, edit outbox)
+    :sealed(reader, manifest) => {
+      @manifests[reader] = manifest
+      if @acceptance.complete is not none { @queue_reader(reader) }
+    }
+    :total_overdue(reader) => if @readers[reader] is :running { @send_start(reader, edit outbox) }
+    :total(reader, minutes) => if @readers[reader] is :running {
+      @readers[reader] = :done(minutes)
+      @running_readers -= 1
+      @finished_readers += 1
+    }
+  }
+
+  @start_readers(edit outbox)
+}
+
+fn Coordinator.task_slots(self) -> Int { @job.workers * tasks_per_worker }
+
+fn Coordinator.start_attempt(edit self, attempt: Attempt, edit outbox: Outbox) {
+  @attempts_started += 1
+  timeout = attempt_timeout * (attempt.number + 1)
+  outbox.push(:send(:to_worker(@job.worker_of(attempt), :run(attempt))))
+  outbox.push(:set_timer(timeout, :to_coordinator(:attempt_overdue(attempt))))
+}
+
+fn Coordinator.consider(edit self, attempt: Attempt, edit outbox: Outbox) {
+  outbox.push(:send(:to_worker(@job.worker_of(attempt), :acknowledged(attempt))))
+  if not @acceptance.offer(attempt) { return }
+
+  successor = attempt.producer + @task_slots()
+  if successor < @job.producers {
+    @start_attempt(Attempt { producer: successor, number: 0 }, edit outbox)
+  }
+
+  if @acceptance.complete is not none { @schedule_seals(edit outbox) }
+}
+
+// A file that filled up has sealed itself. The others wait a little for pushes that are on their
+// way.
+fn Coordinator.schedule_seals(edit self, edit outbox: Outbox) {
+  for reader in 0..@job.readers {
+    if @manifests.has(reader) or @job.merger_of(reader) is none {
+      @queue_reader(reader)
+    } else {
+      outbox.push(:set_timer(@job.seal_wait, :to_coordinator(:seal_due(reader, 0))))
+    }
+  }
+}
+
+fn Coordinator.request_seal(edit self, reader: ReaderId, tries: Int, edit outbox: Outbox) {
+  if @readers[reader] is not :awaiting_seal { return }
+
+  if tries < merger_tries and @job.merger_of(reader) is some(merger) {
+    outbox.push(:send(:to_merger(merger, :seal(reader))))
+    outbox.push(:set_timer(retry_interval, :to_coordinator(:seal_due(reader, tries + 1))))
+  } else {
+    @queue_reader(reader)
+  }
+}
+
+fn Coordinator.queue_reader(edit self, reader: ReaderId) {
+  if @readers[reader] is not :awaiting_seal { return }
+
+  @readers[reader] = :queued
+  @queued_readers.push_back(reader)
+}
+
+fn Coordinator.start_readers(edit self, edit outbox: Outbox) {
+  while @running_readers < @task_slots() {
+    reader = @queued_readers.pop_front() else return
+    @readers[reader] = :running
+    @running_readers += 1
+    @send_start(reader, edit outbox)
+  }
+}
+
+fn Coordinator.send_start(self, reader: ReaderId, edit outbox: Outbox) {
+  accepted =
+    @acceptance.complete else panic("readers are queued after the last attempt is accepted")
+  manifest = @manifests.get(reader) else Frozen.of(Manifest { chunks: [] })
+  outbox.push(:send(:to_reader(reader, :start(accepted, manifest))))
+  outbox.push(:set_timer(retry_interval, :to_coordinator(:total_overdue(reader))))
+}

@@ -1,0 +1,85 @@
+import ./blocks { Accepted, ProducerId }
+import ./protocol { Message }
+
+const small_job = Job {
+  producers: 2,
+  readers: 2,
+  workers: 1,
+  mergers: 1,
+  chunk_size: 2,
+  seal_wait: 3s,
+}
+
+fn Coordinator.answer(edit self, message: ToCoordinator) -> Outbox {
+  var outbox: Outbox = []
+  @receive(message, edit outbox)
+  outbox
+}
+
+// The messages that the coordinator sends in answer, without its timers.
+fn Coordinator.sends(edit self, message: ToCoordinator) -> List<Message> {
+  @answer(message).filter_map(action => if action is :send(sent) { sent } else { none })
+}
+
+fn attempt(producer: ProducerId, number: Size = 0) -> Attempt { Attempt { producer, number } }
+
+fn listing(take chunks: List<List<Attempt>>) -> Frozen<Manifest> { Frozen.of(Manifest { chunks }) }
+
+fn start(reader: ReaderId, take chunks: List<List<Attempt>>) -> Message {
+  :to_reader(reader, :start(Frozen.of(Accepted { numbers: [0, 0] }), listing(chunks)))
+}
+
+fn with_producers_done(job: Job) -> Coordinator {
+  var coordinator = Coordinator(job)
+  for producer in 0..job.producers { _ = coordinator.answer(:finished(attempt(producer))) }
+  coordinator
+}
+
+test "a worker runs four producers at once, and the next starts when one is accepted" {
+  var coordinator = Coordinator(Job { ..small_job, producers: 6 })
+  expect coordinator.sends(:begin) == List.filled_by(4, i => Message.to_worker(0, :run(attempt(i))))
+  acknowledgment: Message = :to_worker(0, :acknowledged(attempt(1)))
+  expect coordinator.sends(:finished(attempt(1)))
+    == [acknowledgment, :to_worker(0, :run(attempt(5)))]
+  expect coordinator.sends(:finished(attempt(1))) == [acknowledgment]
+}
+
+test "an overdue attempt gets a rival on another worker, and the first to finish wins" {
+  var coordinator = Coordinator(Job { ..small_job, workers: 2 })
+  expect coordinator.sends(:attempt_overdue(attempt(0))) == [:to_worker(1, :run(attempt(0, 1)))]
+  winner = each(0, 1)
+  _ = coordinator.answer(:finished(attempt(0, winner)))
+  _ = coordinator.answer(:finished(attempt(0, 1 - winner)))
+  expect coordinator.acceptance.numbers[0] == winner
+  expect coordinator.answer(:attempt_overdue(attempt(0, 1))) == []
+}
+
+test "after the last producer, a full file's reader starts, and other files wait to be sealed" {
+  var coordinator = Coordinator(small_job)
+  _ = coordinator.answer(:finished(attempt(0)))
+  expect coordinator.answer(:sealed(0, listing([[attempt(0), attempt(1)]]))) == []
+
+  actions = coordinator.answer(:finished(attempt(1)))
+  expect actions.has(:send(start(0, [[attempt(0), attempt(1)]])))
+  expect actions.has(:set_timer(3s, :to_coordinator(:seal_due(1, 0))))
+  expect coordinator.sends(:seal_due(1, 0)) == [:to_merger(0, :seal(1))]
+  expect coordinator.sends(:sealed(1, listing([[attempt(1)]]))) == [start(1, [[attempt(1)]])]
+  expect coordinator.answer(:sealed(1, listing([[attempt(1)]]))) == []
+  expect coordinator.answer(:seal_due(1, 1)) == []
+}
+
+test "a reader whose merger never answers starts without a merged file" {
+  var coordinator = with_producers_done(small_job)
+  expect coordinator.sends(:seal_due(0, 4)) == [:to_merger(0, :seal(0))]
+  expect coordinator.sends(:seal_due(0, 5)) == [start(0, [])]
+}
+
+test "a reader is asked until it reports, and a repeated report doesn't end the job" {
+  var coordinator = with_producers_done(Job { ..small_job, mergers: 0 })
+  expect coordinator.sends(:total_overdue(1)) == [start(1, [])]
+  for _ in 0..2 { _ = coordinator.answer(:total(1, 30)) }
+  expect coordinator.answer(:total_overdue(1)) == []
+  expect coordinator.totals() is none
+  _ = coordinator.answer(:total(0, 12))
+  expect coordinator.totals() == [12, 30]
+}
