@@ -9,11 +9,22 @@ pub const retry_interval = 1s
 // asked until they answer, since there's no doing without them.
 pub const merger_tries = 5
 
+pub type Node = coordinator | worker(Size) | merger(Size) | reader(ReaderId)
+
 pub type Message =
   | to_coordinator(ToCoordinator)
   | to_worker(Size, ToWorker)
   | to_merger(Size, ToMerger)
   | to_reader(ReaderId, ToReader)
+
+pub fn Message.recipient(self) -> Node {
+  match self {
+    :to_coordinator(_) => :coordinator
+    :to_worker(worker, _) => :worker(worker)
+    :to_merger(merger, _) => :merger(merger)
+    :to_reader(reader, _) => :reader(reader)
+  }
+}
 
 pub type ToCoordinator =
   | begin

@@ -1,0 +1,75 @@
+// The simulated network, which may lose, repeat or hold up any message.
+import random
+import ./protocol { Node }
+import ./workload { Percent, PercentBelow100, Stream }
+
+const longest_holdup = 5s
+
+pub data NetworkFaults {
+  loss: PercentBelow100 = 0.0,
+  duplicates: Percent = 0.0,
+  late: Percent = 0.0,
+}
+
+pub data Traffic { sent: Int = 0, lost: Int = 0, duplicated: Int = 0, late: Int = 0 }
+
+pub type Network {
+  faults: NetworkFaults,
+  rng: random.Rng,
+  pub readonly traffic: Traffic = Traffic {},
+}
+
+pub fn Network.new(seed: Int, faults: NetworkFaults) -> Network {
+  Network { faults, rng: Stream.network.rng(seed) }
+}
+
+// Returns how long each copy of a message takes to arrive. There are no copies if it's lost.
+pub fn Network.transmit(edit self, sender: Node, recipient: Node) -> List<Duration> {
+  @traffic.sent += 1
+  if @happens(@faults.loss) {
+    @traffic.lost += 1
+    return []
+  }
+
+  var delays: List<Duration> = [@delay(sender, recipient)]
+  if @happens(@faults.duplicates) {
+    @traffic.duplicated += 1
+    delays.push(@delay(sender, recipient))
+  }
+
+  delays
+}
+
+fn Network.delay(edit self, sender: Node, recipient: Node) -> Duration {
+  latency = if are_near(sender, recipient) { 100us } else { 1ms }
+  usual = latency + @up_to(latency * 2)
+  if not @happens(@faults.late) { return usual }
+
+  @traffic.late += 1
+  usual + @up_to(longest_holdup)
+}
+
+// A reader shares a rack with its merger, which is the only one that it talks to.
+fn are_near(one: Node, other: Node) -> Bool {
+  (one, other) is (:reader(_), :merger(_)) | (:merger(_), :reader(_))
+}
+
+fn Network.happens(edit self, percent: F64) -> Bool { @rng.chance(percent / 100.0) }
+
+fn Network.up_to(edit self, limit: Duration) -> Duration { 1us * @rng.between(0, limit.micros()) }
+
+test "a healthy network delivers once, and fastest between a reader and its merger" (seed: Int) {
+  var network = Network(seed, NetworkFaults {})
+  expect network.transmit(:merger(0), :reader(0)) is [near] and 100us <= near <= 300us
+  expect network.transmit(:worker(0), :reader(0)) is [far] and 1ms <= far <= 3ms
+}
+
+test "faults happen about as often as they're asked to" {
+  var network = Network(1, NetworkFaults { loss: 20.0, duplicates: 50.0, late: 10.0 })
+  delays = List.filled_by(10_000, _ => network.transmit(:worker(0), :merger(0)))
+  expect delays.count(copies => copies.size == 0) == network.traffic.lost
+  expect delays.count(copies => copies.size == 2) == network.traffic.duplicated
+  expect 1_800 < network.traffic.lost < 2_200
+  expect 3_800 < network.traffic.duplicated < 4_200
+  expect 1_050 < delays.sum(copies => copies.count(delay => delay > 3ms)) < 1_350
+}
