@@ -1,0 +1,149 @@
+// Runs a job's nodes on a simulated clock, carrying out their actions on the network and disks.
+import ./blocks { Accepted }
+import ./coordinator { Coordinator }
+import ./disk { DiskUsage, Drive, Operation }
+import ./job { Job }
+import ./merger { Merger, PushCounts }
+import ./network { Network, NetworkFaults, Traffic }
+import ./protocol { Action, Message, Node, Outbox }
+import ./reader { PickupCounts, Reader }
+import ./worker { Worker }
+import ./workload { Workload }
+
+pub data Scenario { job: Job, workload: Workload, faults: NetworkFaults = NetworkFaults {} }
+
+pub data Outcome {
+  totals: List<Size>,  // each reader's minutes
+  accepted: Accepted,
+  elapsed: Duration,
+  attempts: Int,
+  sealed_files: Int,  // those that the coordinator heard of
+  traffic: Traffic,
+  disks: DiskUsage,
+  pushes: List<PushCounts>,     // for each merger
+  pickups: List<PickupCounts>,  // for each reader
+}
+
+pub type Event =
+  | arrival(sender: Node, Message)
+  | loss(sender: Node, Message)
+  | timer(Message)
+  | disk_done(Node)
+
+// Events that are due at the same time happen in the order that they were scheduled.
+data Scheduled { due: Duration, sequence: Int, event: Event }
+
+fn is_earlier(a: Scheduled, b: Scheduled) -> Bool {
+  a.due < b.due or (a.due == b.due and a.sequence < b.sequence)
+}
+
+type Cluster {
+  coordinator: Coordinator,
+  workers: List<Worker>,
+  mergers: List<Merger>,
+  readers: List<Reader>,
+  network: Network,
+  drives: Map<Node, Drive> = Map(),
+  now: Duration = 0s,
+  agenda: Heap<Scheduled> = Heap(),
+  next_sequence: Int = 0,
+}
+
+// Runs until the coordinator has every total. `watch` sees each event, with its time.
+pub fn run<E>(scenario: Scenario, watch: fn(Duration, Event) fails E) -> Outcome {
+  var cluster = Cluster(scenario)
+  cluster.deliver(:to_coordinator(:begin))
+  loop {
+    if cluster.coordinator.totals() is some(totals) { return cluster.outcome(totals) }
+
+    next = cluster.agenda.pop(is_earlier) else panic("an unfinished job always has a timer set")
+    cluster.now = next.due
+    watch(cluster.now, next.event)
+    cluster.handle(next.event)
+  }
+}
+
+fn Cluster.new(scenario: Scenario) -> Cluster {
+  job = scenario.job
+  Cluster {
+    coordinator: Coordinator(job),
+    workers: List.filled_by(job.workers, id => Worker(id, job, scenario.workload)),
+    mergers: List.filled_by(job.mergers, id => Merger(id, job)),
+    readers: List.filled_by(job.readers, id => Reader(id, job)),
+    network: Network(scenario.workload.seed, scenario.faults),
+  }
+}
+
+fn Cluster.schedule(edit self, delay: Duration, take event: Event) {
+  @agenda.push(Scheduled { due: @now + delay, sequence: @next_sequence, event }, is_earlier)
+  @next_sequence += 1
+}
+
+fn Cluster.handle(edit self, event: Event) {
+  match event {
+    :arrival(_, message) | :timer(message) => @deliver(message)
+    :loss(_, _) => {}
+    :disk_done(node) => @finish_disk_operation(node)
+  }
+}
+
+fn Cluster.deliver(edit self, message: Message) {
+  var outbox: Outbox = []
+  match message {
+    :to_coordinator(body) => @coordinator.receive(body, edit outbox)
+    :to_worker(id, body) => @workers[id].receive(body, edit outbox)
+    :to_merger(id, body) => @mergers[id].receive(body, edit outbox)
+    :to_reader(id, body) => @readers[id].receive(body, edit outbox)
+  }
+
+  for action in take outbox { @perform(message.recipient(), action) }
+}
+
+fn Cluster.perform(edit self, node: Node, take action: Action) {
+  match take action {
+    :send(message) => @send(node, message)
+    :set_timer(delay, message) => @schedule(delay, :timer(message))
+    :write(blocks, done) => @use_disk(node, :write(blocks, done))
+    :read(read, reply) => @use_disk(node, :read(read, reply))
+  }
+}
+
+fn Cluster.send(edit self, sender: Node, message: Message) {
+  delays = @network.transmit(sender, message.recipient())
+  if delays.is_empty() { @schedule(0s, :loss(sender, message)) }
+  for delay in delays { @schedule(delay, :arrival(sender, message)) }
+}
+
+fn Cluster.use_disk(edit self, node: Node, take operation: Operation) {
+  if @drives.get_or_insert(node, Drive()).submit(operation) { @time_disk_operation(node) }
+}
+
+fn Cluster.time_disk_operation(edit self, node: Node) {
+  if @drives[node].current_duration() is some(duration) { @schedule(duration, :disk_done(node)) }
+}
+
+fn Cluster.finish_disk_operation(edit self, node: Node) {
+  operation = @drives[node].finish_current()
+  @time_disk_operation(node)
+  match operation {
+    :read(_, reply) => @send(node, reply)
+    :write(_, done) => @deliver(done)
+  }
+}
+
+fn Cluster.outcome(self, take totals: List<Size>) -> Outcome {
+  accepted = @coordinator.acceptance.complete else panic("readers start after the last producer")
+  var disks = DiskUsage {}
+  for _, drive in @drives { disks.add(drive.usage) }
+  Outcome {
+    totals,
+    accepted: Accepted { numbers: accepted.numbers },
+    elapsed: @now,
+    attempts: @coordinator.attempts_started,
+    sealed_files: @coordinator.manifests.size,
+    traffic: @network.traffic,
+    disks,
+    pushes: @mergers.map(merger => merger.pushes),
+    pickups: @readers.map(reader => reader.counts()),
+  }
+}
