@@ -20,6 +20,7 @@ pub type Drive {
   queue: Deque<Operation> = Deque(),  // The first is in progress.
   queued_reads: Set<Read> = Set(),
   pub readonly usage: DiskUsage = DiskUsage {},
+  pub readonly crashes: Int = 0,
 }
 
 pub fn Drive.new() -> Drive { Drive {} }
@@ -57,6 +58,7 @@ pub fn Drive.finish_current(edit self) -> Operation {
 pub fn Drive.crash(edit self) {
   @queue.clear()
   @queued_reads.clear()
+  @crashes += 1
 }
 
 fn duration_of(operation: Operation) -> Duration {

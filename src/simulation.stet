@@ -1,6 +1,8 @@
 // Runs a job's nodes on a simulated clock, carrying out their actions on the network and disks.
+import random
 import ./blocks { Accepted }
 import ./coordinator { Coordinator }
+import ./crashes { Crashes }
 import ./disk { DiskUsage, Drive, Operation }
 import ./job { Job }
 import ./merger { Merger, PushCounts }
@@ -8,9 +10,14 @@ import ./network { Network, NetworkFaults, Traffic }
 import ./protocol { Action, Message, Node, Outbox }
 import ./reader { PickupCounts, Reader }
 import ./worker { Worker }
-import ./workload { Workload }
+import ./workload { Stream, Workload }
 
-pub data Scenario { job: Job, workload: Workload, faults: NetworkFaults = NetworkFaults {} }
+pub data Scenario {
+  job: Job,
+  workload: Workload,
+  faults: NetworkFaults = NetworkFaults {},
+  crashes: Crashes = Crashes {},
+}
 
 pub data Outcome {
   totals: List<Size>,  // each reader's minutes
@@ -18,6 +25,7 @@ pub data Outcome {
   elapsed: Duration,
   attempts: Int,
   sealed_files: Int,  // those that the coordinator heard of
+  merger_crashes: Int,
   traffic: Traffic,
   disks: DiskUsage,
   pushes: List<PushCounts>,     // for each merger
@@ -26,9 +34,11 @@ pub data Outcome {
 
 pub type Event =
   | arrival(sender: Node, Message)
-  | loss(sender: Node, Message)
+  | loss(sender: Node, Message)  // The network lost it, or its merger is down.
   | timer(Message)
-  | disk_done(Node)
+  | disk_done(Node, crashes_before: Int)
+  | crash(merger: Size)
+  | restart(merger: Size)
 
 // Events that are due at the same time happen in the order that they were scheduled.
 data Scheduled { due: Duration, sequence: Int, event: Event }
@@ -43,6 +53,9 @@ type Cluster {
   mergers: List<Merger>,
   readers: List<Reader>,
   network: Network,
+  crashes: Crashes,
+  crash_rng: random.Rng,
+  mergers_down: Set<Size> = Set(),
   drives: Map<Node, Drive> = Map(),
   now: Duration = 0s,
   agenda: Heap<Scheduled> = Heap(),
@@ -52,14 +65,14 @@ type Cluster {
 // Runs until the coordinator has every total. `watch` sees each event, with its time.
 pub fn run<E>(scenario: Scenario, watch: fn(Duration, Event) fails E) -> Outcome {
   var cluster = Cluster(scenario)
+  for merger in 0..scenario.job.mergers { cluster.schedule_crash(merger) }
   cluster.deliver(:to_coordinator(:begin))
   loop {
     if cluster.coordinator.totals() is some(totals) { return cluster.outcome(totals) }
 
-    next = cluster.agenda.pop(is_earlier) else panic("an unfinished job always has a timer set")
-    cluster.now = next.due
-    watch(cluster.now, next.event)
-    cluster.handle(next.event)
+    event = cluster.advance()
+    watch(cluster.now, event)
+    cluster.handle(event)
   }
 }
 
@@ -71,6 +84,8 @@ fn Cluster.new(scenario: Scenario) -> Cluster {
     mergers: List.filled_by(job.mergers, id => Merger(id, job)),
     readers: List.filled_by(job.readers, id => Reader(id, job)),
     network: Network(scenario.workload.seed, scenario.faults),
+    crashes: scenario.crashes,
+    crash_rng: Stream.crashes.rng(scenario.workload.seed),
   }
 }
 
@@ -79,12 +94,39 @@ fn Cluster.schedule(edit self, delay: Duration, take event: Event) {
   @next_sequence += 1
 }
 
+// Moves the clock on to the next event, and returns it.
+fn Cluster.advance(edit self) -> Event {
+  next = @agenda.pop(is_earlier) else panic("an unfinished job always has a timer set")
+  @now = next.due
+  if next.event is :arrival(sender, :to_merger(id, body)) and @mergers_down.has(id) {
+    return :loss(sender, :to_merger(id, body))
+  }
+
+  next.event
+}
+
 fn Cluster.handle(edit self, event: Event) {
   match event {
     :arrival(_, message) | :timer(message) => @deliver(message)
     :loss(_, _) => {}
-    :disk_done(node) => @finish_disk_operation(node)
+    :disk_done(node, crashes_before) => if @drives[node].crashes == crashes_before {
+      @finish_disk_operation(node)
+    }
+    :crash(merger) => {
+      @mergers[merger].crash()
+      @drives.get_or_insert(:merger(merger), Drive()).crash()
+      @mergers_down.add(merger)
+      @schedule(@crashes.downtime, :restart(merger))
+    }
+    :restart(merger) => {
+      _ = @mergers_down.swap_remove(merger)
+      @schedule_crash(merger)
+    }
   }
+}
+
+fn Cluster.schedule_crash(edit self, merger: Size) {
+  if @crashes.uptime(edit @crash_rng) is some(uptime) { @schedule(uptime, :crash(merger)) }
 }
 
 fn Cluster.deliver(edit self, message: Message) {
@@ -119,7 +161,8 @@ fn Cluster.use_disk(edit self, node: Node, take operation: Operation) {
 }
 
 fn Cluster.time_disk_operation(edit self, node: Node) {
-  if @drives[node].current_duration() is some(duration) { @schedule(duration, :disk_done(node)) }
+  duration = @drives[node].current_duration() else return
+  @schedule(duration, :disk_done(node, @drives[node].crashes))
 }
 
 fn Cluster.finish_disk_operation(edit self, node: Node) {
@@ -141,6 +184,7 @@ fn Cluster.outcome(self, take totals: List<Size>) -> Outcome {
     elapsed: @now,
     attempts: @coordinator.attempts_started,
     sealed_files: @coordinator.manifests.size,
+    merger_crashes: @drives.map((_, drive) => drive.crashes).sum(),
     traffic: @network.traffic,
     disks,
     pushes: @mergers.map(merger => merger.pushes),

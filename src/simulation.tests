@@ -94,6 +94,32 @@ test "attempts that die leave chunks that are bypassed" {
   expect outcome.pickups.sum(pickup => pickup.blocks_from_chunks) > 0
 }
 
+test "the job finishes on originals alone if every merger dies for good" (seed: Int) {
+  crashes = Crashes { per_hour: 1e9, downtime: 1000h }
+  outcome = run_checked(Scenario { job: small_job, workload: Workload { seed }, crashes })
+  expect outcome.merger_crashes == 2 and outcome.sealed_files == 0
+  expect outcome.disks.reads == 20 * 3
+}
+
+// Generated scenarios seldom crash a merger in the few milliseconds that matter, so this one has
+// many files on a busy disk, and checks that each kind of crash did happen.
+test "every rule holds when mergers crash during writes, seals and fetches" {
+  job = Job { ..small_job, readers: 16, chunk_size: 3 }
+  var lost_blocks = 0, unsealed_files = 0, fallbacks = 0, merged_blocks = 0
+  for seed in 0..40 {
+    crashes = Crashes { per_hour: 1_200.0, downtime: if seed % 2 == 0 { 10ms } else { 6s } }
+    faults = NetworkFaults { loss: 5.0, duplicates: 10.0, late: 10.0 }
+    workload = Workload { seed, task_failures: 5.0 }
+    outcome = run_checked(Scenario { job, workload, faults, crashes })
+    lost_blocks += outcome.pushes.sum(pushes => pushes.lost_in_crash)
+    unsealed_files += job.readers - outcome.sealed_files
+    fallbacks += outcome.pickups.count(pickup => pickup.gave_up_on_merger)
+    merged_blocks += outcome.pickups.sum(pickup => pickup.blocks_from_chunks)
+  }
+
+  expect lost_blocks > 0 and unsealed_files > 0 and fallbacks > 0 and merged_blocks > 0
+}
+
 type Few = Int where 1 <= it <= 4
 type FewOrNone = Int where 0 <= it <= 3
 type Producers = Int where 1 <= it <= 30
@@ -102,6 +128,13 @@ table Often  | percent: F64 {
   not_at_all | 0.0
   seldom     | 5.0
   usually    | 60.0
+}
+
+table Reliability | crashes_per_hour: F64 | downtime: Duration {
+  solid           | 0.0                   | 0s
+  flickering      | 20_000.0              | 5ms
+  flaky           | 1_000.0               | 2s
+  mortal          | 300.0                 | 1000h
 }
 
 data Shape {
@@ -119,6 +152,7 @@ data Trouble {
   loss: Often,
   duplicates: Often,
   late: Often,
+  mergers: Reliability,
 }
 
 fn scenario_of(seed: Int, shape: Shape, trouble: Trouble) -> Scenario {
@@ -140,6 +174,10 @@ fn scenario_of(seed: Int, shape: Shape, trouble: Trouble) -> Scenario {
       loss: trouble.loss.percent,
       duplicates: trouble.duplicates.percent,
       late: trouble.late.percent,
+    },
+    crashes: Crashes {
+      per_hour: trouble.mergers.crashes_per_hour,
+      downtime: trouble.mergers.downtime,
     },
   }
 }
