@@ -25,7 +25,7 @@ pub fn Accepted.attempt_of(self, producer: ProducerId) -> Attempt {
   Attempt { producer, number: @numbers[producer] }
 }
 
-pub type ChunkSize = Size where it >= 1
+pub type ChunkSize = Int where it >= 1
 
 // A sealed file's list of contents: for each chunk, the attempts that its blocks came from.
 pub data Manifest { chunks: List<List<Attempt>> }

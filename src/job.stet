@@ -1,7 +1,7 @@
 // What every node knows about the job before it starts: its size, and where each part runs.
 import ./blocks { Attempt, ChunkSize, ReaderId }
 
-pub type Count = Size where it >= 1
+pub type Count = Int where it >= 1
 
 pub data Job {
   producers: Count,
