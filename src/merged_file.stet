@@ -70,8 +70,10 @@ pub fn MergedFile.crash(edit self) {
   if @phase == :sealed { return }
 
   @phase = :open
-  @blocks.truncate(@stored)
-  @producers = Set.of(@blocks.map(block => block.attempt.producer))
+  while @blocks.size > @stored {
+    lost = @blocks.remove(@blocks.size - 1)
+    _ = @producers.swap_remove(lost.attempt.producer)
+  }
 }
 
 // Returns none unless the file is sealed and has such a chunk.
