@@ -8,6 +8,7 @@ import ./job { Count, Job }
 import ./network { NetworkFaults }
 import ./report
 import ./simulation { Outcome, Scenario }
+import ./tracing
 import ./workload { Percent, PercentBelow100, Workload }
 
 // Simulates a job that totals viewing minutes, whose blocks are merged before readers pick them up.
@@ -27,6 +28,7 @@ data Options {
   crash_rate: Rate = 20.0,               // crashes of each merger, per hour of uptime
   downtime: Duration = 3s,               // how long a crashed merger is down
   by_reader: Bool,                       // list each reader's total
+  trace: Bool,                           // print each message and crash in the run with mergers
 }
 
 Options is cli.Cli {
@@ -70,7 +72,11 @@ fn matches_log(outcome: Outcome, workload: Workload) -> Bool {
 fn main() -> u8 {
   options = cli.read<Options>("premerge") catch e { return cli.report(e) }
   scenario = options.scenario()
-  merged = simulation.run(scenario, (_, _) => {})
+  merged = simulation.run(scenario, (now, event) => {
+    if options.trace and tracing.line(now, event) is some(line) { Console.print(line) }
+  })
+
+  if options.trace { Console.print("") }
   if not matches_log(merged, scenario.workload) { panic("a total doesn't match the viewing log") }
 
   unmerged =

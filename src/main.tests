@@ -43,6 +43,26 @@ test "with no faults, 24 reads of blocks become 6 reads of chunks" with scenario
   })
 }
 
+test "a trace shows a spoiled chunk being bypassed, and then the usual report" with scenarios {
+  options = "--producers 4 --readers 1 --chunk-size 2 --task-failures 20 --seed 2"
+  with_tool(() => {
+    traced = run_command("{options} --trace").stdout
+    expect traced.ends_with("\n\n" + run_command(options).stdout)
+    expect not traced.contains("fetch chunk 0")
+    for line in [
+      "   1.8766  worker 3 > merger 0: push 3.0 to file 0",
+      "   2.6429  merger 0 > coordinator: sealed file 0 [0.0 3.0][2.0 1.0]",
+      "   7.9828  coordinator > reader 0: count [0.0 1.0 2.0 3.1]",
+      "   7.9913  merger 0 > reader 0: chunk 1 [2.0 1.0]",
+      "   7.9948  worker 0 > reader 0: original 0.0",
+      "   7.9948  worker 4 > reader 0: original 3.1",
+      "   7.9967  reader 0 > coordinator: total of 1043 minutes",
+    ] {
+      expect traced.lines().has(line)
+    }
+  })
+}
+
 test "an option that's out of range is refused by name" with scenarios {
   (name, value) = each(
     ("--producers", "0"),
