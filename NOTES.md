@@ -16,3 +16,27 @@
 4. A sealed file's list of contents is exact.
 5. A merged chunk that holds a superseded attempt is bypassed, and original blocks are read instead.
 6. Merging is only a shortcut: the job finishes with the right totals even if every merger is down.
+
+## Other rules
+- Each reader totals one title. Reader `r` uses merger `r % mergers`, and attempt `n` of producer `p`
+  runs on worker `(p + n) % workers`.
+- Up to four producers, and later four readers, run at once for each worker. No reader starts until
+  every producer has an accepted attempt, and each has up to four fetches in flight.
+- An attempt takes 1 to 3 s. If a producer has no accepted attempt 5 s after its first started, it
+  gets another, then another 10 s later, and so on. All but the accepted one count as superseded.
+- A request or a report that gets no answer is repeated each second. Pushes are never repeated.
+- After five unanswered requests for a seal, the reader is started without its file, unless the list
+  of contents arrives while it waits for its turn. After five for a chunk, the reader gives up on the
+  file and fetches originals for all that it lacks. A merger that's merely slow is treated the same.
+- A merger refuses a second block from a producer, even if the first was from a superseded attempt.
+  The report calls that push "repeated", or "too late" if the file had begun to seal.
+- A crash loses a merger's unfinished chunks and unfinished writes, and reopens a file whose seal
+  wasn't yet on disk. A write is never torn. Messages to a merger are lost while it's down.
+- A message takes 1 to 3 ms, or a tenth of that between a reader and its merger.
+- A disk does one operation at a time, at 8 ms plus 40 µs for each block. A repeated request for a
+  read that's still queued costs nothing, and any other repeat is read again.
+- "Disk reads saved" compares two simulated runs of the same seed and fault rates, so it includes
+  repeated reads, and can be negative. The rest of the report is about the run with mergers, apart
+  from the "Without merging" column.
+- `--loss` and `--task-failures` have to be below 100, or the job could never finish. A bad option
+  exits with 2. Sizes are limited only by memory.
