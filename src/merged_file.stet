@@ -21,6 +21,9 @@ pub type MergedFile {
       == if @producers.has(producer) { 1 } else { 0 }
   }
 
+  // All of a sealed file is on disk, which is why it can outlast a crash.
+  claim if @phase == :sealed { @stored == @blocks.size }
+
   // A sealed file never changes.
   claim every method {
     if old @phase == :sealed { identical(self, old self) }
@@ -35,6 +38,7 @@ pub fn MergedFile.append(edit self, block: Block) -> AppendResult {
     == (old @phase == :open
       and not (old @blocks).any(held => held.attempt.producer == block.attempt.producer))
   claim @blocks == if result == :appended { old @blocks + [block] } else { old @blocks }
+  claim @stored == old @stored and @phase == old @phase
 
   if @phase != :open { return :too_late }
   if @producers.has(block.attempt.producer) { return :repeated }
@@ -48,16 +52,24 @@ pub fn MergedFile.append(edit self, block: Block) -> AppendResult {
 pub fn MergedFile.mark_stored(edit self, size: Size) {
   require size <= @blocks.size
 
+  claim @blocks == old @blocks and @phase == old @phase
+  claim if @phase != :sealed { @stored == size }
+
   if @phase != :sealed { @stored = size }
 }
 
 pub fn MergedFile.begin_sealing(edit self) {
+  claim @blocks == old @blocks and @stored == old @stored
+  claim @phase == if old @phase == :sealed { Phase.sealed } else { Phase.sealing }
+
   if @phase == :open { @phase = :sealing }
 }
 
 // Records that the disk has every block, and the list of contents.
 pub fn MergedFile.finish_sealing(edit self) {
   require @phase == :sealing
+
+  claim @blocks == old @blocks and @phase == :sealed
 
   @stored = @blocks.size
   @phase = :sealed

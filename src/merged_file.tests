@@ -56,6 +56,15 @@ test "a crash before the seal is stored keeps just the stored blocks" {
   expect file.append(block(3, 1)) == :appended
 }
 
+test "the unfinished chunk is on disk once the seal is, and not before" {
+  var file = file_of([4, 1, 3])
+  file.mark_stored(2)
+  file.begin_sealing()
+  expect file.stored == 2
+  file.finish_sealing()
+  expect file.stored == 3
+}
+
 test "a sealed file survives a crash, and stays closed" {
   var file = file_of([4, 1, 3])
   file.seal()
