@@ -56,17 +56,31 @@ fn Options.scenario(self) -> Scenario {
 }
 
 // Adds up the accepted attempts straight from the log, with no help from any node.
-fn matches_log(outcome: Outcome, workload: Workload) -> Bool {
+fn matches_log(outcome: Outcome, scenario: Scenario) -> Bool {
+  if outcome.totals.size != scenario.job.readers { return false }
+  if outcome.accepted.numbers.size != scenario.job.producers { return false }
+
   for reader, total in outcome.totals {
     var expected = 0
-    for producer in 0..outcome.accepted.numbers.size {
-      expected += workload.minutes(outcome.accepted.attempt_of(producer), reader)
+    for producer in 0..scenario.job.producers {
+      expected += scenario.workload.minutes(outcome.accepted.attempt_of(producer), reader)
     }
 
     if total != expected { return false }
   }
 
   true
+}
+
+fn check_totals(outcome: Outcome, scenario: Scenario) {
+  if not matches_log(outcome, scenario) { panic("a total doesn't match the viewing log") }
+}
+
+// Nothing is reported about a run until its totals have matched the log.
+claim before report.by_reader(outcome) { matches_log(outcome, _) returned true }
+
+claim before report.summary(merged, unmerged) {
+  matches_log(merged, _) returned true and matches_log(unmerged, _) returned true
 }
 
 fn main() -> u8 {
@@ -77,10 +91,12 @@ fn main() -> u8 {
   })
 
   if options.trace { Console.print("") }
-  if not matches_log(merged, scenario.workload) { panic("a total doesn't match the viewing log") }
+  check_totals(merged, scenario)
 
   unmerged =
     simulation.run(Scenario { ..scenario, job: Job { ..scenario.job, mergers: 0 } }, (_, _) => {})
+  check_totals(unmerged, scenario)
+
   if options.by_reader { Console.print(report.by_reader(merged)) }
   Console.print(report.summary(merged, unmerged))
   0

@@ -84,11 +84,22 @@ test "an option that's out of range is refused by name" with scenarios {
   })
 }
 
-test "the check against the log notices a wrong total, and a wrong attempt" {
+type Slip = wrong_total | wrong_attempt | missing_reader | missing_producer
+
+test "the check against the log notices a wrong total or attempt, and one that's left out" {
   job = Job { producers: 3, readers: 2, workers: 1, mergers: 1, chunk_size: 2, seal_wait: 1s }
-  workload = Workload { seed: 1 }
-  var outcome = simulation.run(Scenario { job, workload }, (_, _) => {})
-  expect matches_log(outcome, workload)
-  if each(true, false) { outcome.totals[1] += 1 } else { outcome.accepted.numbers[2] += 1 }
-  expect not matches_log(outcome, workload)
+  scenario = Scenario { job, workload: Workload { seed: 1 } }
+  var outcome = simulation.run(scenario, (_, _) => {})
+  expect matches_log(outcome, scenario)
+  match each(Slip.all) {
+    :wrong_total => outcome.totals[each(0, 1)] += each(-1, 1)
+    :wrong_attempt => outcome.accepted.numbers[each(0..3)] += 1
+    :missing_reader => outcome.totals.truncate(1)
+    :missing_producer => {
+      outcome =
+        simulation.run(Scenario { ..scenario, job: Job { ..job, producers: 2 } }, (_, _) => {})
+    }
+  }
+
+  expect not matches_log(outcome, scenario)
 }
