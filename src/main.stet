@@ -40,6 +40,17 @@ Options is cli.Cli {
 }
 
 fn Options.scenario(self) -> Scenario {
+  // No option is capped, rounded or replaced on its way.
+  claim result.job is Job { producers, readers, workers, mergers, chunk_size, seal_wait }
+    and (producers, readers, workers, mergers) == (@producers, @readers, @workers, @mergers)
+    and (chunk_size, seal_wait) == (@chunk_size, @seal_wait)
+  claim result.workload is Workload { seed, stragglers, task_failures }
+    and (seed, stragglers, task_failures) == (@seed, @stragglers, @task_failures)
+  claim result.faults is NetworkFaults { loss, duplicates, late }
+    and (loss, duplicates, late) == (@loss, @duplicates, @late)
+  claim result.crashes is Crashes { per_hour, downtime }
+    and (per_hour, downtime) == (@crash_rate, @downtime)
+
   Scenario {
     job: Job {
       producers: @producers,

@@ -63,6 +63,59 @@ test "a trace shows a spoiled chunk being bypassed, and then the usual report" w
   })
 }
 
+const every_option = "--seed 7 --producers 11 --readers 12 --workers 13 --mergers 14 --chunk-size 5"
+  + " --seal-wait 16m --loss 17 --duplicates 18 --late 19 --stragglers 20 --task-failures 21"
+  + " --crash-rate 22 --downtime 23h"
+
+fn scenario_for(line: Str) -> Scenario {
+  cli.parse<Options>("premerge", line.words().list()).scenario()
+}
+
+test "each option sets its own part of the scenario" {
+  expect scenario_for(every_option) == Scenario {
+    job: Job {
+      producers: 11,
+      readers: 12,
+      workers: 13,
+      mergers: 14,
+      chunk_size: 5,
+      seal_wait: 16m,
+    },
+    workload: Workload { seed: 7, stragglers: 20.0, task_failures: 21.0 },
+    faults: NetworkFaults { loss: 17.0, duplicates: 18.0, late: 19.0 },
+    crashes: Crashes { per_hour: 22.0, downtime: 23h },
+  }
+}
+
+test "the command reports on that scenario, with its mergers and without" with scenarios {
+  scenario = scenario_for(every_option)
+  var without_mergers = copy scenario
+  without_mergers.job.mergers = 0
+  summary = report.summary(
+    simulation.run(scenario, (_, _) => {}),
+    simulation.run(without_mergers, (_, _) => {}),
+  )
+  with_tool(() => {
+    expect run_command(every_option) == CommandResult { stdout: "{summary}\n" }
+  })
+}
+
+test "with no options, the job is the one that README.md shows" {
+  expect scenario_for("") == Scenario {
+    job: Job {
+      producers: 2000,
+      readers: 100,
+      workers: 20,
+      mergers: 10,
+      chunk_size: 32,
+      seal_wait: 1s,
+    },
+    workload: Workload { seed: 1, stragglers: 1.0, task_failures: 0.5 },
+    faults: NetworkFaults { loss: 0.5, duplicates: 1.0, late: 1.0 },
+    crashes: Crashes { per_hour: 20.0, downtime: 3s },
+  }
+}
+
 test "an option that's out of range is refused by name" with scenarios {
   (name, value) = each(
     ("--producers", "0"),
