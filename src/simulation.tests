@@ -52,9 +52,31 @@ fn Witness.check(edit self, message: Message) {
   }
 }
 
+// What an onlooker has seen of the mergers' crashes.
+type Outages { downtime: Duration, down_since: Map<Size, Duration> = Map(), count: Int = 0 }
+
+fn Outages.see(edit self, now: Duration, event: Event) {
+  for _, since in @down_since { expect since <= now <= since + @downtime }
+  match event {
+    :crash(merger) => {
+      expect not @down_since.has(merger)
+      @down_since[merger] = now
+      @count += 1
+    }
+    :restart(merger) => expect @down_since.swap_remove(merger) == now - @downtime
+    :arrival(_, :to_merger(merger, _)) => expect not @down_since.has(merger)
+    else => {}
+  }
+}
+
 fn run_checked(scenario: Scenario) -> Outcome {
-  var witness = Witness {}
-  outcome = run(scenario, (_, event) => witness.see(event))
+  var witness = Witness {}, outages = Outages { downtime: scenario.crashes.downtime }
+  outcome = run(scenario, (now, event) => {
+    witness.see(event)
+    outages.see(now, event)
+  })
+
+  expect outcome.merger_crashes == outages.count
 
   var totals = List.filled(scenario.job.readers, 0)
   expect witness.first_finished.size == scenario.job.producers
@@ -99,6 +121,22 @@ test "the job finishes on originals alone if every merger dies for good" (seed: 
   outcome = run_checked(Scenario { job: small_job, workload: Workload { seed }, crashes })
   expect outcome.merger_crashes == 2 and outcome.sealed_files == 0
   expect outcome.disks.reads == 20 * 3
+}
+
+test "each merger goes on crashing, at the same rate, for as long as the job lasts" {
+  crashes = Crashes { per_hour: 360_000.0, downtime: 30ms }
+  var counts = List.filled(small_job.mergers, 0)
+  outcome = run(
+    Scenario { job: small_job, workload: Workload { seed: each(0..4) }, crashes },
+    (_, event) => {
+      if event is :crash(merger) { counts[merger] += 1 }
+    },
+  )
+
+  // It's up for 11 ms on average, and then down for 30.
+  expected = outcome.elapsed / 41ms
+  expect expected > 200
+  for count in counts { expect (count - expected).abs() < expected / 10 }
 }
 
 // Generated scenarios seldom crash a merger in the few milliseconds that matter, so this one has
