@@ -2,7 +2,7 @@
 import ./blocks { Block, ReaderId }
 import ./job { Job }
 import ./merged_file { MergedFile }
-import ./protocol { Outbox, Read, ToMerger }
+import ./protocol { Action, Outbox, Read, ToMerger, added }
 
 // What became of the pushes that a merger received. These are for the report, so a crash keeps
 // them.
@@ -19,6 +19,11 @@ pub type Merger {
   pub readonly files: Map<ReaderId, MergedFile> = Map(),
   pub readonly pushes: PushCounts = PushCounts {},
 }
+  // A reader's file has only that reader's blocks.
+  claim every reader, file in @files {
+    every block in file.blocks { block.reader == reader }
+  }
+
   // No message and no crash changes, replaces or removes a sealed file.
   claim every method {
     every reader, file in old @files {
@@ -28,7 +33,43 @@ pub type Merger {
 
 pub fn Merger.new(id: Size, job: Job) -> Merger { Merger { id, job } }
 
+// All that a merger tells other nodes is a sealed file's list of contents, or one of its chunks.
+spec fn Merger.may_take(self, action: Action) -> Bool {
+  match action {
+    :send(:to_coordinator(:sealed(reader, manifest))) => @files.has(reader)
+      and @files[reader].manifest() is some(listed)
+      and listed.chunks == manifest.chunks
+    :read(_, :to_reader(reader, :chunk(index, blocks))) =>
+      @files.has(reader) and @files[reader].read_chunk(index) == blocks
+    :write(_, :to_merger(id, :chunk_stored(_, _) | :seal_stored(_))) => id == @id
+    else => false
+  }
+}
+
 pub fn Merger.receive(edit self, message: ToMerger, edit outbox: Outbox) {
+  claim (old outbox).is_prefix_of(outbox)
+  claim every action in added(old outbox, outbox) { @may_take(action) }
+
+  // A request for a chunk, or for a seal that's on disk, is answered.
+  claim if message is :fetch_chunk(reader, index) {
+    added(old outbox, outbox) is [:read(_, :to_reader(to, :chunk(served, _)))]
+      and to == reader
+      and served == index
+  }
+
+  claim if message is :seal(reader) | :seal_stored(reader) and @files[reader].phase == :sealed {
+    added(old outbox, outbox) is [:send(:to_coordinator(:sealed(announced, _)))]
+      and announced == reader
+  }
+
+  // A file gains only the block that was pushed.
+  claim every reader, file in @files {
+    every block in file.blocks {
+      message == :push(block)
+        or ((old @files).has(reader) and (old @files)[reader].blocks.has(block))
+    }
+  }
+
   match message {
     :push(block) => @merge(block, edit outbox)
     :seal(reader) => @seal(reader, edit outbox)

@@ -68,3 +68,8 @@ pub type Action =
   | read(Read, reply: Message)          // The reply is sent once the disk has done the read.
 
 pub type Outbox = List<Action>
+
+// The actions that a node added to its outbox.
+pub spec fn added(before: [Action], after: [Action]) -> [Action] {
+  after[min(before.size, after.size)..]
+}
