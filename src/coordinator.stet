@@ -2,7 +2,7 @@
 import ./acceptance { Acceptance }
 import ./blocks { Attempt, Manifest, ReaderId }
 import ./job { Job }
-import ./protocol { Outbox, ToCoordinator, merger_tries, retry_interval }
+import ./protocol { Action, Outbox, ToCoordinator, added, merger_tries, retry_interval }
 
 // At most this many producers, and later readers, run at once for each worker.
 const tasks_per_worker = 4
@@ -31,6 +31,11 @@ pub type Coordinator {
       }
   }
 
+  // So every reader is told the same attempts, whenever it starts.
+  claim every method {
+    if (old @acceptance).complete is some(accepted) { @acceptance.complete == accepted }
+  }
+
 pub fn Coordinator.new(job: Job) -> Coordinator {
   Coordinator {
     job,
@@ -45,9 +50,50 @@ pub fn Coordinator.totals(self) -> List<Size>? {
   @readers.filter_map(state => if state is :done(minutes) { minutes } else { none })
 }
 
+// A reader is started with the accepted attempts, and with its own file's list of contents, or an
+// empty one if none has arrived.
+spec fn Coordinator.may_take(self, action: Action) -> Bool {
+  match action {
+    :send(:to_reader(reader, :start(accepted, manifest))) => @acceptance.complete == accepted
+      and manifest.chunks == if @manifests.has(reader) { @manifests[reader].chunks } else { [] }
+    :send(:to_worker(worker, :run(attempt) | :acknowledged(attempt))) =>
+      worker == @job.worker_of(attempt)
+    :send(:to_merger(merger, :seal(reader))) => @job.merger_of(reader) == merger
+    :set_timer(_, :to_coordinator(:attempt_overdue(_) | :seal_due(_, _) | :total_overdue(_))) =>
+      true
+    else => false
+  }
+}
+
+spec fn Coordinator.may_add(self, before: [Action], after: [Action]) -> Bool {
+  before.is_prefix_of(after) and every action in added(before, after) { @may_take(action) }
+}
+
 pub fn Coordinator.receive(edit self, message: ToCoordinator, edit outbox: Outbox) {
+  claim @may_add(old outbox, outbox)
+
+  // A list of contents is kept under the reader that it was announced for.
+  claim every reader: ReaderId {
+    @manifests.get(reader)
+      == if message is :sealed(announced, manifest) and announced == reader {
+        some(manifest)
+      } else {
+        (old @manifests).get(reader)
+      }
+  }
+
+  // A producer's accepted attempt is the first that's reported.
+  claim @acceptance.numbers
+    == if message is :finished(attempt) and (old @acceptance).numbers[attempt.producer] is none {
+      (old @acceptance).numbers.with_item_at(attempt.producer, attempt.number)
+    } else {
+      (old @acceptance).numbers
+    }
+
   match message {
     :begin => for producer in 0..min(@job.producers, @task_slots()) {
+      invariant @may_add(old outbox, outbox)
+
       @start_attempt(Attempt { producer, number: 0 }, edit outbox)
     }
     :attempt_overdue(attempt) => if @acceptance.numbers[attempt.producer] is none {
@@ -94,7 +140,11 @@ fn Coordinator.consider(edit self, attempt: Attempt, edit outbox: Outbox) {
 // A file that filled up has sealed itself. The others wait a little for pushes that are on their
 // way.
 fn Coordinator.schedule_seals(edit self, edit outbox: Outbox) {
+  claim @may_add(old outbox, outbox)
+
   for reader in 0..@job.readers {
+    invariant @may_add(old outbox, outbox)
+
     if @manifests.has(reader) or @job.merger_of(reader) is none {
       @queue_reader(reader)
     } else {
@@ -122,7 +172,11 @@ fn Coordinator.queue_reader(edit self, reader: ReaderId) {
 }
 
 fn Coordinator.start_readers(edit self, edit outbox: Outbox) {
+  claim @may_add(old outbox, outbox)
+
   while @running_readers < @task_slots() {
+    invariant @may_add(old outbox, outbox)
+
     reader = @queued_readers.pop_front() else return
     @readers[reader] = :running
     @running_readers += 1
