@@ -13,6 +13,15 @@ const attempt_timeout = 5s
 
 type ReaderState = awaiting_seal | queued | running | done(minutes: Size)
 
+spec fn total_of(state: ReaderState) -> Size? {
+  if state is :done(minutes) { minutes } else { none }
+}
+
+spec fn have_same_totals(one: [ReaderState], other: [ReaderState]) -> Bool {
+  one.size == other.size
+    and every reader, state in one { total_of(state) == total_of(other[reader]) }
+}
+
 pub type Coordinator {
   job: Job,
   pub readonly acceptance: Acceptance,
@@ -23,6 +32,13 @@ pub type Coordinator {
   running_readers: Int = 0,
   finished_readers: Int = 0,
 }
+  claim @readers.size == @job.readers
+  claim @finished_readers == @readers.count(state => state is :done(_))
+  claim @running_readers == @readers.count(state => state is :running)
+  claim every reader, state in @readers {
+    @queued_readers.items().count_of(reader) == if state is :queued { 1 } else { 0 }
+  }
+
   // An accepted attempt is never replaced.
   claim every method {
     @acceptance.numbers.size == (old @acceptance).numbers.size
@@ -46,6 +62,12 @@ pub fn Coordinator.new(job: Job) -> Coordinator {
 
 // Each reader's minutes, or none until all of them have reported.
 pub fn Coordinator.totals(self) -> List<Size>? {
+  claim (result is not none) == @readers.all(state => state is :done(_))
+  claim if result is some(totals) {
+    totals.size == @job.readers
+      and every reader, minutes in totals { @readers[reader] == :done(minutes) }
+  }
+
   if @finished_readers < @job.readers { return none }
   @readers.filter_map(state => if state is :done(minutes) { minutes } else { none })
 }
@@ -80,6 +102,18 @@ pub fn Coordinator.receive(edit self, message: ToCoordinator, edit outbox: Outbo
       } else {
         (old @manifests).get(reader)
       }
+  }
+
+  // A reader's total is the first that it reports once it's running.
+  claim every reader in 0..@job.readers {
+    total_of(@readers[reader])
+      == if message is :total(sender, minutes)
+          and sender == reader
+          and (old @readers)[reader] is :running {
+            some(minutes)
+          } else {
+            total_of((old @readers)[reader])
+          }
   }
 
   // A producer's accepted attempt is the first that's reported.
@@ -141,9 +175,11 @@ fn Coordinator.consider(edit self, attempt: Attempt, edit outbox: Outbox) {
 // way.
 fn Coordinator.schedule_seals(edit self, edit outbox: Outbox) {
   claim @may_add(old outbox, outbox)
+  claim have_same_totals(old @readers, @readers)
 
   for reader in 0..@job.readers {
     invariant @may_add(old outbox, outbox)
+    invariant have_same_totals(old @readers, @readers)
 
     if @manifests.has(reader) or @job.merger_of(reader) is none {
       @queue_reader(reader)
@@ -173,9 +209,11 @@ fn Coordinator.queue_reader(edit self, reader: ReaderId) {
 
 fn Coordinator.start_readers(edit self, edit outbox: Outbox) {
   claim @may_add(old outbox, outbox)
+  claim have_same_totals(old @readers, @readers)
 
   while @running_readers < @task_slots() {
     invariant @may_add(old outbox, outbox)
+    invariant have_same_totals(old @readers, @readers)
 
     reader = @queued_readers.pop_front() else return
     @readers[reader] = :running
