@@ -91,8 +91,20 @@ spec fn Coordinator.may_add(self, before: [Action], after: [Action]) -> Bool {
   before.is_prefix_of(after) and every action in added(before, after) { @may_take(action) }
 }
 
+spec fn starts(actions: [Action], reader: Int) -> Bool {
+  actions.any(action => action is :send(:to_reader(started, :start(_, _))) and started == reader)
+}
+
 pub fn Coordinator.receive(edit self, message: ToCoordinator, edit outbox: Outbox) {
   claim @may_add(old outbox, outbox)
+
+  // A reader is sent its start when its turn comes, and again whenever its total is overdue.
+  claim every reader, state in @readers {
+    if state is :running
+        and ((old @readers)[reader] is not :running or message == :total_overdue(reader)) {
+      starts(added(old outbox, outbox), reader)
+    }
+  }
 
   // A list of contents is kept under the reader that it was announced for.
   claim every reader: ReaderId {
@@ -176,8 +188,10 @@ fn Coordinator.consider(edit self, attempt: Attempt, edit outbox: Outbox) {
 fn Coordinator.schedule_seals(edit self, edit outbox: Outbox) {
   claim @may_add(old outbox, outbox)
   claim have_same_totals(old @readers, @readers)
+  claim every reader, state in @readers { state == (old @readers)[reader] or state is :queued }
 
   for reader in 0..@job.readers {
+    invariant every other, state in @readers { state == (old @readers)[other] or state is :queued }
     invariant @may_add(old outbox, outbox)
     invariant have_same_totals(old @readers, @readers)
 
@@ -210,8 +224,15 @@ fn Coordinator.queue_reader(edit self, reader: ReaderId) {
 fn Coordinator.start_readers(edit self, edit outbox: Outbox) {
   claim @may_add(old outbox, outbox)
   claim have_same_totals(old @readers, @readers)
+  claim every reader, state in @readers {
+    state == (old @readers)[reader] or starts(added(old outbox, outbox), reader)
+  }
 
   while @running_readers < @task_slots() {
+    invariant every reader, state in @readers {
+      state == (old @readers)[reader] or starts(added(old outbox, outbox), reader)
+    }
+
     invariant @may_add(old outbox, outbox)
     invariant have_same_totals(old @readers, @readers)
 
