@@ -1,9 +1,9 @@
 // A reader totals one title. It follows its plan, a few fetches at a time, and turns to the
 // original blocks if its merger stops answering.
-import ./blocks { Accepted, Manifest, ReaderId }
+import ./blocks { Accepted, Block, Manifest, ReaderId }
 import ./job { Job }
 import ./planning
-import ./protocol { Fetch, Message, Outbox, ToReader, merger_tries, retry_interval }
+import ./protocol { Action, Fetch, Message, Outbox, ToReader, added, merger_tries, retry_interval }
 import ./tally { Tally }
 
 const max_in_flight = 4
@@ -17,14 +17,54 @@ pub data PickupCounts {
 }
 
 pub type Reader { id: ReaderId, job: Job, pickup: Pickup? = none }
+  claim if @pickup is some(pickup) { pickup.tally.reader == @id and pickup.job == @job }
 
 // The work of a reader that has been started.
 type Pickup {
   job: Job,
   tally: Tally,
+  manifest: ProofOnly<Manifest>,
   queue: Deque<Fetch> = Deque(),
   in_flight: Set<Fetch> = Set(),
   counts: PickupCounts,
+}
+  claim every fetch in @queue { is_usable(fetch, @tally.accepted, @manifest) }
+  claim every fetch in @in_flight { is_usable(fetch, @tally.accepted, @manifest) }
+
+// A chunk that holds a superseded attempt isn't usable.
+spec fn is_usable(fetch: Fetch, accepted: Accepted, manifest: Manifest) -> Bool {
+  match fetch {
+    :chunk(index) =>
+      index < manifest.chunks.size and manifest.chunks[index].all(attempt => accepted.has(attempt))
+    :original(producer) => producer < accepted.numbers.size
+  }
+}
+
+// A reader reports only its tally's total, and asks only for blocks from accepted attempts.
+spec fn Pickup.may_take(self, action: Action) -> Bool {
+  match action {
+    :send(:to_coordinator(:total(reader, minutes))) =>
+      reader == @tally.reader and @tally.total() == minutes
+    :send(:to_merger(merger, :fetch_chunk(reader, index))) => reader == @tally.reader
+      and @job.merger_of(reader) == merger
+      and is_usable(:chunk(index), @tally.accepted, @manifest)
+    :send(:to_worker(worker, :fetch_original(attempt, reader))) =>
+      reader == @tally.reader and worker == @job.worker_of(attempt) and @tally.accepted.has(attempt)
+    :set_timer(_, :to_reader(reader, :fetch_overdue(_, _))) => reader == @tally.reader
+    else => false
+  }
+}
+
+spec fn Pickup.may_add(self, before: [Action], after: [Action]) -> Bool {
+  before.is_prefix_of(after) and every action in added(before, after) { @may_take(action) }
+}
+
+spec fn blocks_in(message: ToReader) -> [Block] {
+  match message {
+    :chunk(_, blocks) => blocks
+    :original(block) => [block]
+    :start(_, _) | :fetch_overdue(_, _) => []
+  }
 }
 
 pub fn Reader.new(id: ReaderId, job: Job) -> Reader { Reader { id, job } }
@@ -32,6 +72,23 @@ pub fn Reader.new(id: ReaderId, job: Job) -> Reader { Reader { id, job } }
 pub fn Reader.counts(self) -> PickupCounts { @pickup?.counts else PickupCounts {} }
 
 pub fn Reader.receive(edit self, message: ToReader, edit outbox: Outbox) {
+  claim @pickup is some(after) and after.may_add(old outbox, outbox)
+
+  // It keeps to the attempts and the list of contents in its first `start`.
+  claim @pickup is some(after) and match old @pickup {
+    some(before) =>
+      after.tally.accepted == before.tally.accepted and after.manifest == before.manifest
+    none => message is :start(accepted, manifest)
+      and after.tally.accepted == accepted
+      and after.manifest.chunks == manifest.chunks
+  }
+
+  // It consumes only blocks that it's sent.
+  claim @pickup is some(after) and every block in after.tally.consumed {
+    blocks_in(message).has(block)
+      or (old @pickup is some(before) and before.tally.consumed.has(block))
+  }
+
   if @pickup is none and message is :start(accepted, manifest) {
     @pickup = Pickup(@id, @job, accepted, manifest)
   }
@@ -45,9 +102,7 @@ pub fn Reader.receive(edit self, message: ToReader, edit outbox: Outbox) {
     :start(_, _) => {}
     :chunk(index, blocks) => {
       _ = pickup.in_flight.swap_remove(:chunk(index))
-      for block in blocks {
-        if pickup.tally.offer(block) { pickup.counts.blocks_from_chunks += 1 }
-      }
+      pickup.counts.blocks_from_chunks += pickup.tally.offer_all(blocks)
     }
     :original(block) => {
       _ = pickup.in_flight.swap_remove(:original(block.attempt.producer))
@@ -69,20 +124,34 @@ fn Pickup.new(
   accepted: Frozen<Accepted>,
   manifest: Manifest,
 ) -> Pickup {
+  claim result.job == job and result.manifest == manifest
+  claim result.tally.reader == reader and result.tally.accepted == accepted
+  claim result.tally.consumed.size == 0
+
   plan = planning.plan(accepted, manifest)
   counts = PickupCounts {
     chunks_planned: plan.chunks.size,
     chunks_bypassed: manifest.chunks.size - plan.chunks.size,
   }
 
-  var pickup = Pickup { job, tally: Tally(reader, accepted), counts }
+  var pickup = Pickup {
+    job,
+    tally: Tally(reader, accepted),
+    manifest: proof_only(manifest),
+    counts,
+  }
+
   for index in plan.chunks { pickup.queue.push_back(:chunk(index)) }
   for producer in plan.originals { pickup.queue.push_back(:original(producer)) }
   pickup
 }
 
 fn Pickup.fetch_more(edit self, edit outbox: Outbox) {
+  claim @may_add(old outbox, outbox)
+
   while @in_flight.size < max_in_flight {
+    invariant @may_add(old outbox, outbox)
+
     fetch = @queue.pop_front() else return
 
     // A chunk that came after the reader gave up on it may have brought this block.

@@ -52,6 +52,20 @@ pub fn Tally.offer(edit self, block: Block) -> Bool {
   true
 }
 
+// Offers each block in turn, and returns how many were consumed.
+pub fn Tally.offer_all(edit self, blocks: [Block]) -> Int {
+  claim result == @consumed.size - (old @consumed).size
+  claim every block in @consumed { (old @consumed).has(block) or blocks.has(block) }
+  claim @reader == old @reader and @accepted == old @accepted
+
+  var count = 0
+  for block in blocks {
+    if @offer(block) { count += 1 }
+  }
+
+  count
+}
+
 // Returns none until there's a block from every producer, so that a partial sum can't be reported.
 pub fn Tally.total(self) -> Size? {
   claim (result is not none)
