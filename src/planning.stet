@@ -54,6 +54,6 @@ fn mark_producers(edit is_merged: [Bool], chunk: [Attempt]) {
   for attempt in chunk { is_merged[attempt.producer] = true }
 }
 
-spec fn lists(chunk: [Attempt], producer: Int) -> Bool {
+pub spec fn lists(chunk: [Attempt], producer: Int) -> Bool {
   chunk.any(attempt => attempt.producer == producer)
 }

@@ -23,49 +23,13 @@ pub type Reader { id: ReaderId, job: Job, pickup: Pickup? = none }
 type Pickup {
   job: Job,
   tally: Tally,
-  manifest: ProofOnly<Manifest>,
-  queue: Deque<Fetch> = Deque(),
+  manifest: ProofOnly<Manifest>,  // the list of contents that the plan was made from
+  queue: Deque<Fetch>,
   in_flight: Set<Fetch> = Set(),
   counts: PickupCounts,
 }
   claim every fetch in @queue { is_usable(fetch, @tally.accepted, @manifest) }
   claim every fetch in @in_flight { is_usable(fetch, @tally.accepted, @manifest) }
-
-// A chunk that holds a superseded attempt isn't usable.
-spec fn is_usable(fetch: Fetch, accepted: Accepted, manifest: Manifest) -> Bool {
-  match fetch {
-    :chunk(index) =>
-      index < manifest.chunks.size and manifest.chunks[index].all(attempt => accepted.has(attempt))
-    :original(producer) => producer < accepted.numbers.size
-  }
-}
-
-// A reader reports only its tally's total, and asks only for blocks from accepted attempts.
-spec fn Pickup.may_take(self, action: Action) -> Bool {
-  match action {
-    :send(:to_coordinator(:total(reader, minutes))) =>
-      reader == @tally.reader and @tally.total() == minutes
-    :send(:to_merger(merger, :fetch_chunk(reader, index))) => reader == @tally.reader
-      and @job.merger_of(reader) == merger
-      and is_usable(:chunk(index), @tally.accepted, @manifest)
-    :send(:to_worker(worker, :fetch_original(attempt, reader))) =>
-      reader == @tally.reader and worker == @job.worker_of(attempt) and @tally.accepted.has(attempt)
-    :set_timer(_, :to_reader(reader, :fetch_overdue(_, _))) => reader == @tally.reader
-    else => false
-  }
-}
-
-spec fn Pickup.may_add(self, before: [Action], after: [Action]) -> Bool {
-  before.is_prefix_of(after) and every action in added(before, after) { @may_take(action) }
-}
-
-spec fn blocks_in(message: ToReader) -> [Block] {
-  match message {
-    :chunk(_, blocks) => blocks
-    :original(block) => [block]
-    :start(_, _) | :fetch_overdue(_, _) => []
-  }
-}
 
 pub fn Reader.new(id: ReaderId, job: Job) -> Reader { Reader { id, job } }
 
@@ -87,6 +51,23 @@ pub fn Reader.receive(edit self, message: ToReader, edit outbox: Outbox) {
   claim @pickup is some(after) and every block in after.tally.consumed {
     blocks_in(message).has(block)
       or (old @pickup is some(before) and before.tally.consumed.has(block))
+  }
+
+  // While its answers are as promised, it never runs out of fetches before it has a total.
+  spec was_on_course = match old @pickup {
+    some(before) => before.is_on_course() and before.is_as_promised(message)
+    none => true
+  }
+
+  claim if was_on_course and @pickup is some(after) { after.is_on_course() }
+  claim if was_on_course and @pickup is some(after) { after.is_done() or after.in_flight.size > 0 }
+
+  // It reports as soon as it has a total, and again whenever it's asked.
+  spec was_done = old @pickup is some(before) and before.is_done()
+  claim if @pickup is some(after)
+      and after.is_done()
+      and (not was_done or message is :start(_, _)) {
+    added(old outbox, outbox).any(action => action is :send(:to_coordinator(:total(_, _))))
   }
 
   if @pickup is none and message is :start(accepted, manifest) {
@@ -127,6 +108,7 @@ fn Pickup.new(
   claim result.job == job and result.manifest == manifest
   claim result.tally.reader == reader and result.tally.accepted == accepted
   claim result.tally.consumed.size == 0
+  claim result.is_on_course()
 
   plan = planning.plan(accepted, manifest)
   counts = PickupCounts {
@@ -134,22 +116,24 @@ fn Pickup.new(
     chunks_bypassed: manifest.chunks.size - plan.chunks.size,
   }
 
-  var pickup = Pickup {
+  fetches = plan.chunks.map(index => Fetch.chunk(index))
+    + plan.originals.map(producer => Fetch.original(producer))
+  Pickup {
     job,
     tally: Tally(reader, accepted),
     manifest: proof_only(manifest),
+    queue: Deque.of(fetches),
     counts,
   }
-
-  for index in plan.chunks { pickup.queue.push_back(:chunk(index)) }
-  for producer in plan.originals { pickup.queue.push_back(:original(producer)) }
-  pickup
 }
 
 fn Pickup.fetch_more(edit self, edit outbox: Outbox) {
   claim @may_add(old outbox, outbox)
+  claim if (old self).is_on_course() { @is_on_course() }
+  claim @queue.is_empty() or @in_flight.size > 0
 
   while @in_flight.size < max_in_flight {
+    invariant if (old self).is_on_course() { @is_on_course() }
     invariant @may_add(old outbox, outbox)
 
     fetch = @queue.pop_front() else return
@@ -174,6 +158,8 @@ fn Pickup.retry(edit self, fetch: Fetch, tries: Int, edit outbox: Outbox) {
 
 // Drops every chunk that's still to come, since waiting for each in turn would be just as futile.
 fn Pickup.give_up_on_merger(edit self) {
+  claim @is_on_course()
+
   @counts.gave_up_on_merger = true
   @in_flight.retain(fetch => fetch is :original(_))
   @queue.clear()
@@ -199,4 +185,71 @@ fn Pickup.request(self, fetch: Fetch, tries: Int, edit outbox: Outbox) {
 
   outbox.push(:send(request))
   outbox.push(:set_timer(retry_interval, :to_reader(reader, :fetch_overdue(fetch, tries))))
+}
+
+// The rest of this file defines the terms that the claims use.
+
+// A chunk that holds a superseded attempt isn't usable.
+spec fn is_usable(fetch: Fetch, accepted: Accepted, manifest: Manifest) -> Bool {
+  match fetch {
+    :chunk(index) =>
+      index < manifest.chunks.size and manifest.chunks[index].all(attempt => accepted.has(attempt))
+    :original(producer) => producer < accepted.numbers.size
+  }
+}
+
+// A reader reports only its tally's total, and asks only for blocks from accepted attempts.
+spec fn Pickup.may_take(self, action: Action) -> Bool {
+  match action {
+    :send(:to_coordinator(:total(reader, minutes))) =>
+      reader == @tally.reader and @tally.total() == minutes
+    :send(:to_merger(merger, :fetch_chunk(reader, index))) => reader == @tally.reader
+      and @job.merger_of(reader) == merger
+      and is_usable(:chunk(index), @tally.accepted, @manifest)
+    :send(:to_worker(worker, :fetch_original(attempt, reader))) =>
+      reader == @tally.reader and worker == @job.worker_of(attempt) and @tally.accepted.has(attempt)
+    :set_timer(_, :to_reader(reader, :fetch_overdue(_, _))) => reader == @tally.reader
+    else => false
+  }
+}
+
+spec fn Pickup.may_add(self, before: [Action], after: [Action]) -> Bool {
+  before.is_prefix_of(after) and every action in added(before, after) { @may_take(action) }
+}
+
+spec fn blocks_in(message: ToReader) -> [Block] {
+  match message {
+    :chunk(_, blocks) => blocks
+    :original(block) => [block]
+    :start(_, _) | :fetch_overdue(_, _) => []
+  }
+}
+
+spec fn Pickup.is_done(self) -> Bool { @tally.total() is not none }
+
+// Every block that's still missing is on its way, or is waiting its turn to be requested.
+spec fn Pickup.is_on_course(self) -> Bool {
+  every producer, is_counted in @tally.is_counted {
+    is_counted
+      or (any fetch in @queue { brings(fetch, @manifest, producer) })
+      or (any fetch in @in_flight { brings(fetch, @manifest, producer) })
+  }
+}
+
+spec fn brings(fetch: Fetch, manifest: Manifest, producer: Int) -> Bool {
+  match fetch {
+    :chunk(index) =>
+      index < manifest.chunks.size and planning.lists(manifest.chunks[index], producer)
+    :original(wanted) => wanted == producer
+  }
+}
+
+// A chunk is as it was listed, and an original is from an accepted attempt.
+spec fn Pickup.is_as_promised(self, message: ToReader) -> Bool {
+  blocks_in(message).all(block => block.reader == @tally.reader) and match message {
+    :chunk(index, blocks) => index < @manifest.chunks.size
+      and blocks.map(block => block.attempt) == @manifest.chunks[index]
+    :original(block) => @tally.accepted.has(block.attempt)
+    :start(_, _) | :fetch_overdue(_, _) => true
+  }
 }

@@ -56,6 +56,16 @@ pub fn Tally.offer(edit self, block: Block) -> Bool {
 pub fn Tally.offer_all(edit self, blocks: [Block]) -> Int {
   claim result == @consumed.size - (old @consumed).size
   claim every block in @consumed { (old @consumed).has(block) or blocks.has(block) }
+  claim every producer, is_counted in @is_counted {
+    is_counted
+      == ((old @is_counted)[producer]
+        or blocks.any(
+          block => block.attempt.producer == producer
+            and block.reader == @reader
+            and @accepted.has(block.attempt)
+        ))
+  }
+
   claim @reader == old @reader and @accepted == old @accepted
 
   var count = 0
