@@ -1,8 +1,8 @@
 // Joins the claims of the merged file, the plan and the tally. Nothing here is run.
-import ./blocks { Accepted, Block, Manifest, ProducerId }
+import ./blocks { Accepted, Block, Manifest, ProducerId, ReaderId }
 import ./merged_file { MergedFile }
 import ./planning { Plan, lists }
-import ./tally { blocks_from }
+import ./tally { Tally, blocks_from }
 
 // The blocks that a plan's fetches bring. `originals` is indexed by producer.
 pub spec fn fetched(plan: Plan, file: MergedFile, originals: [Block]) -> [Block] {
@@ -61,6 +61,80 @@ pub proof fn plan_brings_each_block_once(file: MergedFile, accepted: Accepted, o
       }
     }
   }
+}
+
+// Whatever order the plan's blocks arrive in, and however often each does, the tally is complete
+// and its total is the sum of the originals.
+pub fn fetching_completes_the_tally(
+  reader: ReaderId,
+  accepted: Frozen<Accepted>,
+  originals: [Block],
+  file: MergedFile,
+  arrivals: [Block],
+) -> ProofOnly<Bool> {
+  proved require originals.size == accepted.numbers.size
+  proved require every producer, block in originals {
+    block.attempt == accepted.attempt_of(producer) and block.reader == reader
+  }
+
+  // What an accepted attempt pushed is what it kept. The file may hold anything else as well.
+  proved require every block in file.blocks {
+    if accepted.has(block.attempt) { block == originals[block.attempt.producer] }
+  }
+
+  claim result
+
+  manifest = file.manifest() else return proof_only(true)
+  plan = planning.plan(accepted, manifest)
+  var tally = Tally(reader, accepted)
+  _ = tally.offer_all(arrivals)
+  total = tally.total()
+
+  spec wanted = fetched(plan, file, originals)
+  spec is_fetched =
+    wanted.all(block => arrivals.has(block)) and arrivals.all(block => wanted.has(block))
+  proof plan_brings_each_block_once(file, accepted, originals)
+  prove every block in wanted { accepted.has(block.attempt) }
+  prove every block in from_chunks(file, plan.chunks) { file.blocks.has(block) }
+  prove every block in wanted { block == originals[block.attempt.producer] }
+  prove every producer in 0..originals.size {
+    if is_fetched { tally.is_counted[producer] }
+  } by {
+    prove blocks_from(wanted, producer) == 1
+    prove wanted.has(originals[producer])
+    prove arrivals.has(originals[producer])
+  }
+
+  prove if is_fetched {
+    total is some(minutes) and minutes == originals.sum(block => block.minutes)
+  } by {
+    same_sum(tally.consumed, originals)
+  }
+
+  proof_only(
+    not is_fetched or (total is some(minutes) and minutes == originals.sum(block => block.minutes))
+  )
+}
+
+proof fn same_sum(consumed: [Block], originals: [Block]) {
+  require every producer, block in originals { block.attempt.producer == producer }
+  require every block in consumed {
+    block.attempt.producer < originals.size and block == originals[block.attempt.producer]
+  }
+
+  require every producer in 0..originals.size { blocks_from(consumed, producer) == 1 }
+
+  claim consumed.sum(block => block.minutes) == originals.sum(block => block.minutes)
+
+  prove every producer, original in originals {
+    consumed.count_of(original) == 1 and originals.count_of(original) == 1
+  } by {
+    prove consumed.count_of(original) == blocks_from(consumed, producer)
+  }
+
+  prove is_permutation(consumed, originals)
+
+  permutation_sum(consumed, originals, block => block.minutes)
 }
 
 proof fn chunk_has_one_at_most(file: MergedFile, index: Size, producer: ProducerId) {
