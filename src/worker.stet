@@ -2,7 +2,7 @@
 // for readers to fetch.
 import ./blocks { Attempt, Block, ReaderId }
 import ./job { Job }
-import ./protocol { Message, Outbox, Read, ToWorker, retry_interval }
+import ./protocol { Action, Message, Outbox, Read, ToWorker, added, retry_interval }
 import ./workload { Workload }
 
 pub type Worker {
@@ -13,10 +13,22 @@ pub type Worker {
   outputs: Map<Attempt, List<Size>> = Map(),  // each reader's minutes
   unacknowledged: Set<Attempt> = Set(),
 }
+  claim every attempt, output in @outputs {
+    every reader, minutes in output { is_from_log(Block { attempt, reader, minutes }, @workload) }
+  }
 
 pub fn Worker.new(id: Size, job: Job, workload: Workload) -> Worker { Worker { id, job, workload } }
 
 pub fn Worker.receive(edit self, message: ToWorker, edit outbox: Outbox) {
+  claim @may_add(old outbox, outbox)
+
+  // A request for an original is answered, with that very block.
+  claim if message is :fetch_original(attempt, reader) {
+    added(old outbox, outbox) is [:read(_, :to_reader(_, :original(block)))]
+      and block.attempt == attempt
+      and block.reader == reader
+  }
+
   match message {
     :run(attempt) => @start(attempt, edit outbox)
     :computed(attempt) => @publish(attempt, edit outbox)
@@ -41,9 +53,13 @@ fn Worker.start(edit self, attempt: Attempt, edit outbox: Outbox) {
 // Pushes go out before the attempt is accepted, and are never retried, since a reader can always
 // fetch the original. An attempt that dies partway leaves its pushes behind, and nothing else.
 fn Worker.publish(edit self, attempt: Attempt, edit outbox: Outbox) {
+  claim @may_add(old outbox, outbox)
+
   output = List.filled_by(@job.readers, reader => @workload.minutes(attempt, reader))
   dies_after = @workload.fate(attempt, @job.readers).dies_after
   for reader, minutes in output.first_items(dies_after else output.size) {
+    invariant @may_add(old outbox, outbox)
+
     if @job.merger_of(reader) is some(merger) {
       outbox.push(:send(:to_merger(merger, :push(Block { attempt, reader, minutes }))))
     }
@@ -69,3 +85,27 @@ fn Worker.serve(self, attempt: Attempt, reader: ReaderId, edit outbox: Outbox) {
 }
 
 fn Worker.to_self(self, message: ToWorker) -> Message { :to_worker(@id, message) }
+
+// The rest of this file defines the terms that the claims use.
+
+spec fn is_from_log(block: Block, workload: Workload) -> Bool {
+  block.minutes == workload.minutes(block.attempt, block.reader)
+}
+
+// A block has the same minutes whether it's pushed or fetched, and goes toward its own reader.
+spec fn Worker.may_take(self, action: Action) -> Bool {
+  match action {
+    :send(:to_merger(merger, :push(block))) =>
+      is_from_log(block, @workload) and @job.merger_of(block.reader) == merger
+    :read(_, :to_reader(reader, :original(block))) =>
+      is_from_log(block, @workload) and block.reader == reader
+    :send(:to_coordinator(:finished(attempt))) => @unacknowledged.has(attempt)
+    :set_timer(_, :to_worker(id, :computed(_) | :report_due(_))) => id == @id
+    :write(_, :to_worker(id, :output_stored(attempt))) => id == @id and @outputs.has(attempt)
+    else => false
+  }
+}
+
+spec fn Worker.may_add(self, before: [Action], after: [Action]) -> Bool {
+  before.is_prefix_of(after) and every action in added(before, after) { @may_take(action) }
+}
