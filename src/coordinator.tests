@@ -54,6 +54,15 @@ test "an overdue attempt gets a rival on another worker, and the first to finish
   expect coordinator.answer(:attempt_overdue(attempt(0, 1))) == []
 }
 
+test "each further attempt runs on the next worker, and gets 5s longer" {
+  var coordinator = Coordinator(Job { ..small_job, workers: 3 })
+  (number, worker, timeout) = each((1, 2, 10s), (2, 0, 15s), (3, 1, 20s))
+  expect coordinator.answer(:attempt_overdue(attempt(1, number - 1))) == [
+    :send(:to_worker(worker, :run(attempt(1, number)))),
+    :set_timer(timeout, :to_coordinator(:attempt_overdue(attempt(1, number)))),
+  ]
+}
+
 test "after the last producer, a full file's reader starts, and other files wait to be sealed" {
   var coordinator = Coordinator(small_job)
   _ = coordinator.answer(:finished(attempt(0)))
@@ -72,6 +81,26 @@ test "a reader whose merger never answers starts without a merged file" {
   var coordinator = with_producers_done(small_job)
   expect coordinator.sends(:seal_due(0, 4)) == [:to_merger(0, :seal(0))]
   expect coordinator.sends(:seal_due(0, 5)) == [start(0, [])]
+}
+
+test "a seal is requested five times, a second apart" {
+  var coordinator = with_producers_done(small_job)
+  tries = each(0..5)
+  expect coordinator.answer(:seal_due(1, tries))
+    == [:send(:to_merger(0, :seal(1))), :set_timer(1s, :to_coordinator(:seal_due(1, tries + 1)))]
+}
+
+test "four readers run for each worker, and the rest take turns, with any list that has arrived" {
+  var coordinator = with_producers_done(Job { ..small_job, readers: 10, workers: 2 })
+  for reader in 0..8 {
+    expect coordinator.sends(:seal_due(reader, 5)) == [start(reader, [])]
+  }
+
+  for reader in [9, 8] { expect coordinator.sends(:seal_due(reader, 5)) == [] }
+  expect coordinator.sends(:sealed(8, listing([[attempt(1)]]))) == []
+  expect coordinator.sends(:total(3, 30)) == [start(9, [])]
+  expect coordinator.sends(:total(3, 30)) == []
+  expect coordinator.sends(:total(0, 12)) == [start(8, [[attempt(1)]])]
 }
 
 test "a reader is asked until it reports, and a repeated report doesn't end the job" {

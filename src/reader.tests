@@ -87,3 +87,24 @@ test "a silent merger is replaced by originals, and its late chunks don't count 
   expect reader.answer(:original(block(6))) == [total(1111111)]
   expect reader.counts().gave_up_on_merger
 }
+
+test "a chunk is requested five times, a second apart, and then its original is" {
+  var reader = Reader(0, small_job), outbox: Outbox = []
+  reader.receive(start([0], [[attempt(0)]]), edit outbox)
+  for tries in 1..=5 {
+    overdue: ToReader = :fetch_overdue(:chunk(0), tries)
+    expect outbox == [:send(ask_merger(0)), :set_timer(1s, :to_reader(0, overdue))]
+    outbox.clear()
+    reader.receive(overdue, edit outbox)
+  }
+
+  expect outbox.first() == :send(ask_worker(0, attempt(0)))
+}
+
+test "giving up on a merger also drops the chunks that weren't requested yet" {
+  var reader = Reader(0, small_job)
+  chunks: List<List<Attempt>> = List.filled_by(6, producer => [attempt(producer)])
+  expect reader.answer(start(List.filled(6, 0), chunks)) == List.filled_by(4, i => ask_merger(i))
+  expect reader.answer(:fetch_overdue(:chunk(0), 5))
+    == List.filled_by(4, producer => ask_worker(producer % 2, attempt(producer)))
+}
