@@ -65,3 +65,16 @@ test "a file that no push reached is sealed empty" {
   _ = merger.answer(:seal(0))
   expect merger.answer(:seal_stored(0)) == announcement([])
 }
+
+test "each push is counted once, by what became of it, across files and crashes" {
+  var merger = Merger(0, small_job)
+  for reader in [0, 1, 0, 1] { _ = merger.answer(:push(block(0, reader))) }
+  merger.crash()
+  for producer in [0, 1] { _ = merger.answer(:push(block(producer))) }
+  _ = merger.answer(:chunk_stored(0, 2))
+  _ = merger.answer(:push(block(2)))
+  for _ in 0..4 { _ = merger.answer(:push(block(1))) }
+  merger.crash()
+  for _ in 0..3 { _ = merger.answer(:push(block(1))) }
+  expect merger.pushes == PushCounts { merged: 2, repeated: 5, too_late: 4, lost_in_crash: 3 }
+}

@@ -71,5 +71,6 @@ test "faults happen about as often as they're asked to" {
   expect delays.count(copies => copies.size == 2) == network.traffic.duplicated
   expect 1_800 < network.traffic.lost < 2_200
   expect 3_800 < network.traffic.duplicated < 4_200
+  expect delays.sum(copies => copies.count(delay => delay > 3ms)) == network.traffic.late
   expect 1_050 < delays.sum(copies => copies.count(delay => delay > 3ms)) < 1_350
 }

@@ -1,5 +1,6 @@
 // These tests watch a whole job's messages from outside, and check each rule in NOTES.md.
 import ./blocks { Attempt, Manifest, ReaderId }
+import ./merged_file { Phase }
 
 const small_job = Job {
   producers: 20,
@@ -163,6 +164,57 @@ test "every rule holds when mergers crash during writes, seals and fetches" {
   }
 
   expect lost_blocks > 0 and unsealed_files > 0 and fallbacks > 0 and merged_blocks > 0
+}
+
+test "another seed crashes the mergers at other times" {
+  crashes = Crashes { per_hour: 60.0 }
+  times = [1, 2].map(seed => {
+    var cluster = Cluster(Scenario { job: small_job, workload: Workload { seed }, crashes })
+    cluster.schedule_crash(0)
+    expect cluster.advance() == :crash(0)
+    cluster.now
+  })
+
+  expect times[0] != times[1]
+}
+
+fn idle_cluster(faults: NetworkFaults = NetworkFaults {}) -> Cluster {
+  Cluster(Scenario { job: small_job, workload: Workload { seed: 1 }, faults })
+}
+
+fn reminder(reader: ReaderId) -> Message { :to_coordinator(:total_overdue(reader)) }
+
+test "timers go off on time, and those that tie go in the order that they were set" {
+  var cluster = idle_cluster()
+  for reader, delay in [24h, 1s, 1s, 1s] {
+    cluster.perform(:coordinator, :set_timer(delay, reminder(reader)))
+  }
+
+  for (reader, due) in [(1, 1s), (2, 1s), (3, 1s), (0, 24h)] {
+    expect cluster.advance() == :timer(reminder(reader))
+    expect cluster.now == due
+  }
+}
+
+test "a message that the network loses is seen as a loss" {
+  var cluster = idle_cluster(NetworkFaults { loss: 99.999 })
+  cluster.perform(:worker(0), :send(reminder(0)))
+  expect cluster.advance() == :loss(:worker(0), reminder(0))
+  expect cluster.agenda.size == 0
+}
+
+test "the end of a write from before a crash doesn't finish a later one" {
+  var cluster = idle_cluster()
+  cluster.deliver(:to_merger(0, :seal(0)))
+  cluster.handle(:crash(0))
+  expect cluster.advance() == :restart(0)
+  cluster.handle(:restart(0))
+  cluster.deliver(:to_merger(0, :seal(0)))
+  for phase in [Phase.sealing, :sealed] {
+    event = cluster.advance()
+    cluster.handle(event)
+    expect cluster.mergers[0].files[0].phase == phase
+  }
 }
 
 type Few = Int where 1 <= it <= 4

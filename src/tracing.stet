@@ -66,6 +66,14 @@ fn label(attempt: Attempt) -> Text { "{attempt.producer}.{attempt.number}" }
 
 fn list(attempts: [Attempt]) -> Text { "[{attempts.map(attempt => label(attempt)).join(" ")}]" }
 
+test describe {
+  :to_coordinator(:finished(Attempt { producer: 3, number: 1 }))        => "finished 3.1"
+  :to_worker(0, :run(Attempt { producer: 3, number: 1 }))               => "run 3.1"
+  :to_worker(0, :acknowledged(Attempt { producer: 3, number: 1 }))      => "acknowledged 3.1"
+  :to_worker(0, :fetch_original(Attempt { producer: 3, number: 1 }, 2)) => "fetch original 3.1"
+  :to_merger(0, :fetch_chunk(2, 5))                                     => "fetch chunk 5"
+}
+
 test line {
   1500ms, :loss(:coordinator, :to_merger(1, :seal(3))) => "   1.5000  coordinator > merger 1: seal file 3 (lost)"
   2s, :crash(0)                                        => "   2.0000  merger 0 crashes"

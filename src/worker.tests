@@ -26,6 +26,13 @@ test "an attempt runs once, however often it's requested" {
   expect worker.answer(:run(first)) == []
 }
 
+test "a straggler takes its whole time" {
+  slow = Workload { seed: 1, stragglers: 100.0 }
+  var worker = Worker(0, small_job, slow)
+  expect worker.answer(:run(first)) is [:set_timer(duration, _)]
+    and duration == healthy.fate(first, 3).duration * 5
+}
+
 test "each block is pushed to its reader's merger, and kept for fetching" {
   var worker = Worker(0, small_job, healthy)
   expect worker.answer(:computed(first)) == [

@@ -54,3 +54,13 @@ test "a later attempt always finds more minutes" (
   expect workload.minutes(Attempt { producer, number }, reader)
     < workload.minutes(Attempt { producer, number: Int(number) + 1 }, reader)
 }
+
+test "attempts straggle and die about as often as they're asked to" {
+  workload = Workload { seed: 1, stragglers: 20.0, task_failures: 40.0 }
+  fates = List.filled_by(5_000, producer => workload.fate(Attempt { producer, number: 0 }, 9))
+  expect fates.all(fate => 1s <= fate.duration <= 3s or 5s <= fate.duration <= 15s)
+  expect 900 < fates.count(fate => fate.duration > 3s) < 1_100
+  deaths = fates.filter_map(fate => fate.dies_after)
+  expect 1_850 < deaths.size < 2_150
+  expect deaths.min() == 0 and deaths.max() == 9
+}

@@ -20,6 +20,26 @@ expect_line first 'Pushes +[1-9].* merged, [1-9].* repeated, [1-9].* too late, [
 expect_line first 'Chunks +[1-9].* usable, [1-9].* bypassed'
 expect_line first 'Disk reads saved: .* \(8[0-9].[0-9]%\)'
 
+# README.md shows this report, so change them together.
+diff - first <<'END'
+Attempts  2,000 accepted, 46 superseded
+Messages  277,857 sent, 1,387 lost, 2,776 duplicated, 2,859 late
+Pushes    194,017 merged, 5,614 repeated, 2 too late, 958 lost in crashes
+Mergers   9 crashes
+Files     100 sealed, 0 given up on
+Chunks    5,470 usable, 649 bypassed
+Blocks    173,283 from chunks, 26,717 from originals
+
+             Without merging  With merging
+Disk reads           204,388        32,907
+Disk writes            2,028         8,161
+Disk time          1667.62 s      352.59 s
+Job time            167.82 s       90.10 s
+
+Viewing minutes: 60,271,617
+Disk reads saved: 171,481 (83.9%)
+END
+
 # If the mergers all die at once, the job finishes on the originals.
 "$PROGRAM" --crash-rate 1e9 --downtime 24h > dead
 expect_line dead 'Blocks +0 from chunks, 200,000 from originals'
