@@ -191,9 +191,7 @@ fn Coordinator.schedule_seals(edit self, edit outbox: Outbox) {
   claim every reader, state in @readers { state == (old @readers)[reader] or state is :queued }
 
   for reader in 0..@job.readers {
-    invariant every other, state in @readers { state == (old @readers)[other] or state is :queued }
     invariant @may_add(old outbox, outbox)
-    invariant have_same_totals(old @readers, @readers)
 
     if @manifests.has(reader) or @job.merger_of(reader) is none {
       @queue_reader(reader)

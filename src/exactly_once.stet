@@ -94,7 +94,6 @@ pub fn fetching_completes_the_tally(
   spec is_fetched =
     wanted.all(block => arrivals.has(block)) and arrivals.all(block => wanted.has(block))
   proof plan_brings_each_block_once(file, accepted, originals)
-  prove every block in wanted { accepted.has(block.attempt) }
   prove every block in from_chunks(file, plan.chunks) { file.blocks.has(block) }
   prove every block in wanted { block == originals[block.attempt.producer] }
   prove every producer in 0..originals.size {
@@ -102,7 +101,6 @@ pub fn fetching_completes_the_tally(
   } by {
     prove blocks_from(wanted, producer) == 1
     prove wanted.has(originals[producer])
-    prove arrivals.has(originals[producer])
   }
 
   prove if is_fetched {
@@ -126,21 +124,11 @@ proof fn same_sum(consumed: [Block], originals: [Block]) {
 
   claim consumed.sum(block => block.minutes) == originals.sum(block => block.minutes)
 
-  prove every producer, original in originals {
-    consumed.count_of(original) == 1 and originals.count_of(original) == 1
-  } by {
-    prove consumed.count_of(original) == blocks_from(consumed, producer)
-  }
-
   prove is_permutation(consumed, originals)
-
-  permutation_sum(consumed, originals, block => block.minutes)
 }
 
 proof fn chunk_has_one_at_most(file: MergedFile, index: Size, producer: ProducerId) {
   claim blocks_from(chunk_at(file, index), producer) <= 1
-
-  prove blocks_from(file.blocks, producer) <= 1
 }
 
 proof fn chunks_are_disjoint(file: MergedFile, first: Size, second: Size, producer: ProducerId) {

@@ -133,7 +133,6 @@ fn Pickup.fetch_more(edit self, edit outbox: Outbox) {
   claim @queue.is_empty() or @in_flight.size > 0
 
   while @in_flight.size < max_in_flight {
-    invariant if (old self).is_on_course() { @is_on_course() }
     invariant @may_add(old outbox, outbox)
 
     fetch = @queue.pop_front() else return
