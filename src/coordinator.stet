@@ -53,6 +53,10 @@ pub type Coordinator {
   }
 
 pub fn Coordinator.new(job: Job) -> Coordinator {
+  claim result.acceptance.numbers.size == job.producers
+  claim result.acceptance.numbers.all(number => number is none)
+  claim result.manifests.is_empty() and result.readers.all(state => state is :awaiting_seal)
+
   Coordinator {
     job,
     acceptance: Acceptance(job.producers),

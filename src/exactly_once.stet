@@ -1,10 +1,11 @@
-// Joins the claims of the merged file, the plan and the tally. Nothing here is run.
-import ./blocks { Accepted, Block, Manifest, ProducerId, ReaderId }
+// Joins the claims of the merged file, the plan and the tally. The program never calls this module.
+// Throughout, `originals` has the block that each producer's accepted attempt kept for one reader.
+import ./blocks { Accepted, Block, ProducerId, ReaderId }
 import ./merged_file { MergedFile }
 import ./planning { Plan, lists }
 import ./tally { Tally, blocks_from }
 
-// The blocks that a plan's fetches bring. `originals` is indexed by producer.
+// The blocks that a plan's fetches bring.
 pub spec fn fetched(plan: Plan, file: MergedFile, originals: [Block]) -> [Block] {
   from_chunks(file, plan.chunks) + from_workers(originals, plan.originals)
 }
@@ -22,6 +23,7 @@ spec fn from_workers(originals: [Block], producers: [ProducerId]) -> [Block] {
   producers.flat_map(producer => if producer < originals.size { [originals[producer]] } else { [] })
 }
 
+// Whatever a sealed file holds, its plan brings one block from each accepted attempt, and no other.
 pub proof fn plan_brings_each_block_once(file: MergedFile, accepted: Accepted, originals: [Block]) {
   require originals.size == accepted.numbers.size
   require every producer, block in originals { block.attempt == accepted.attempt_of(producer) }
@@ -35,6 +37,13 @@ pub proof fn plan_brings_each_block_once(file: MergedFile, accepted: Accepted, o
   claim if file.manifest() is some(manifest) {
     every producer in 0..originals.size {
       blocks_from(fetched(planning.plan(accepted, manifest), file, originals), producer) == 1
+    }
+  }
+
+  // Those are the chunks that the file really gives.
+  claim if file.manifest() is some(manifest) {
+    every index in planning.plan(accepted, manifest).chunks {
+      file.read_chunk(index) == chunk_at(file, index)
     }
   }
 
@@ -91,30 +100,26 @@ pub fn fetching_completes_the_tally(
   total = tally.total()
 
   spec wanted = fetched(plan, file, originals)
-  spec is_fetched =
+  spec have_arrived =
     wanted.all(block => arrivals.has(block)) and arrivals.all(block => wanted.has(block))
+  spec is_right = total is some(minutes) and minutes == originals.sum(block => block.minutes)
+
   proof plan_brings_each_block_once(file, accepted, originals)
   prove every block in from_chunks(file, plan.chunks) { file.blocks.has(block) }
   prove every block in wanted { block == originals[block.attempt.producer] }
   prove every producer in 0..originals.size {
-    if is_fetched { tally.is_counted[producer] }
+    if have_arrived { tally.is_counted[producer] }
   } by {
     prove blocks_from(wanted, producer) == 1
     prove wanted.has(originals[producer])
   }
 
-  prove if is_fetched {
-    total is some(minutes) and minutes == originals.sum(block => block.minutes)
-  } by {
-    same_sum(tally.consumed, originals)
-  }
+  prove if have_arrived { is_right } by { consumed_are_the_originals(tally.consumed, originals) }
 
-  proof_only(
-    not is_fetched or (total is some(minutes) and minutes == originals.sum(block => block.minutes))
-  )
+  proof_only(not have_arrived or is_right)
 }
 
-proof fn same_sum(consumed: [Block], originals: [Block]) {
+proof fn consumed_are_the_originals(consumed: [Block], originals: [Block]) {
   require every producer, block in originals { block.attempt.producer == producer }
   require every block in consumed {
     block.attempt.producer < originals.size and block == originals[block.attempt.producer]
@@ -122,9 +127,7 @@ proof fn same_sum(consumed: [Block], originals: [Block]) {
 
   require every producer in 0..originals.size { blocks_from(consumed, producer) == 1 }
 
-  claim consumed.sum(block => block.minutes) == originals.sum(block => block.minutes)
-
-  prove is_permutation(consumed, originals)
+  claim is_permutation(consumed, originals)
 }
 
 proof fn chunk_has_one_at_most(file: MergedFile, index: Size, producer: ProducerId) {

@@ -31,7 +31,11 @@ pub type Merger {
     }
   }
 
-pub fn Merger.new(id: Size, job: Job) -> Merger { Merger { id, job } }
+pub fn Merger.new(id: Size, job: Job) -> Merger {
+  claim result.files.is_empty()
+
+  Merger { id, job }
+}
 
 // All that a merger tells other nodes is a sealed file's list of contents, or one of its chunks.
 spec fn Merger.may_take(self, action: Action) -> Bool {
@@ -83,6 +87,10 @@ pub fn Merger.receive(edit self, message: ToMerger, edit outbox: Outbox) {
 }
 
 pub fn Merger.crash(edit self) {
+  claim every reader, file in @files {
+    (old @files).has(reader) and file.blocks.is_prefix_of((old @files)[reader].blocks)
+  }
+
   for _, edit file in @files {
     size_before = file.blocks.size
     file.crash()

@@ -62,6 +62,16 @@ pub fn Reader.receive(edit self, message: ToReader, edit outbox: Outbox) {
   claim if was_on_course and @pickup is some(after) { after.is_on_course() }
   claim if was_on_course and @pickup is some(after) { after.is_done() or after.in_flight.size > 0 }
 
+  // A fetch is requested as it goes in flight, and again whenever it's overdue.
+  claim if @pickup is some(after) and not after.is_done() {
+    every fetch in after.in_flight {
+      requests(added(old outbox, outbox), fetch)
+        or (old @pickup is some(before)
+          and before.in_flight.has(fetch)
+          and not (message is :fetch_overdue(overdue, _) and overdue == fetch))
+    }
+  }
+
   // It reports as soon as it has a total, and again whenever it's asked.
   spec was_done = old @pickup is some(before) and before.is_done()
   claim if @pickup is some(after)
@@ -92,10 +102,12 @@ pub fn Reader.receive(edit self, message: ToReader, edit outbox: Outbox) {
     :fetch_overdue(fetch, tries) => pickup.retry(fetch, tries, edit outbox)
   }
 
+  spec so_far = outbox
   if pickup.tally.total() is some(minutes) {
     outbox.push(:send(:to_coordinator(:total(@id, minutes))))
   } else {
     pickup.fetch_more(edit outbox)
+    prove added(old outbox, outbox) == added(old outbox, so_far) + added(so_far, outbox)
   }
 }
 
@@ -108,7 +120,7 @@ fn Pickup.new(
   claim result.job == job and result.manifest == manifest
   claim result.tally.reader == reader and result.tally.accepted == accepted
   claim result.tally.consumed.size == 0
-  claim result.is_on_course()
+  claim result.is_on_course() and result.in_flight.is_empty()
 
   plan = planning.plan(accepted, manifest)
   counts = PickupCounts {
@@ -131,8 +143,15 @@ fn Pickup.fetch_more(edit self, edit outbox: Outbox) {
   claim @may_add(old outbox, outbox)
   claim if (old self).is_on_course() { @is_on_course() }
   claim @queue.is_empty() or @in_flight.size > 0
+  claim every fetch in @in_flight {
+    (old @in_flight).has(fetch) or requests(added(old outbox, outbox), fetch)
+  }
 
   while @in_flight.size < max_in_flight {
+    invariant every sent in @in_flight {
+      (old @in_flight).has(sent) or requests(added(old outbox, outbox), sent)
+    }
+
     invariant @may_add(old outbox, outbox)
 
     fetch = @queue.pop_front() else return
@@ -146,6 +165,9 @@ fn Pickup.fetch_more(edit self, edit outbox: Outbox) {
 }
 
 fn Pickup.retry(edit self, fetch: Fetch, tries: Int, edit outbox: Outbox) {
+  claim every other in @in_flight { (old @in_flight).has(other) }
+  claim if @in_flight.has(fetch) { requests(added(old outbox, outbox), fetch) }
+
   if not @in_flight.has(fetch) { return }
 
   if fetch is :chunk(_) and tries >= merger_tries {
@@ -214,6 +236,18 @@ spec fn Pickup.may_take(self, action: Action) -> Bool {
 
 spec fn Pickup.may_add(self, before: [Action], after: [Action]) -> Bool {
   before.is_prefix_of(after) and every action in added(before, after) { @may_take(action) }
+}
+
+// Whether the actions ask for the fetch, and set a timer in case there's no answer.
+spec fn requests(actions: [Action], fetch: Fetch) -> Bool {
+  actions.any(action => match action {
+    :send(:to_merger(_, :fetch_chunk(_, index))) => fetch == :chunk(index)
+    :send(:to_worker(_, :fetch_original(attempt, _))) => fetch == :original(attempt.producer)
+    else => false
+  })
+    and actions.any(
+      action => action is :set_timer(_, :to_reader(_, :fetch_overdue(timed, _))) and timed == fetch
+    )
 }
 
 spec fn blocks_in(message: ToReader) -> [Block] {

@@ -17,7 +17,13 @@ pub type Worker {
     every reader, minutes in output { is_from_log(Block { attempt, reader, minutes }, @workload) }
   }
 
-pub fn Worker.new(id: Size, job: Job, workload: Workload) -> Worker { Worker { id, job, workload } }
+  claim every method { identical(@workload, old @workload) }
+
+pub fn Worker.new(id: Size, job: Job, workload: Workload) -> Worker {
+  claim identical(result.workload, workload)
+
+  Worker { id, job, workload }
+}
 
 pub fn Worker.receive(edit self, message: ToWorker, edit outbox: Outbox) {
   claim @may_add(old outbox, outbox)
