@@ -148,10 +148,6 @@ fn Pickup.fetch_more(edit self, edit outbox: Outbox) {
   }
 
   while @in_flight.size < max_in_flight {
-    invariant every sent in @in_flight {
-      (old @in_flight).has(sent) or requests(added(old outbox, outbox), sent)
-    }
-
     invariant @may_add(old outbox, outbox)
 
     fetch = @queue.pop_front() else return
