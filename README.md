@@ -53,19 +53,44 @@ and disks. NOTES.md has the timings and the smaller rules.
 
 ## What's proved, and what's tested
 
-Proved, for any blocks in any order:
-- A reader's tally gives a total just when it has consumed exactly one block from each producer's
-  accepted attempt, and the total is the sum of those blocks.
-- The coordinator never replaces an accepted attempt.
-- No message or crash changes a merger's sealed file, and no file has two blocks from one producer.
-- Only a sealed file has a list of contents, which says exactly what each of its chunks holds.
+Proved of each node, for any messages in any order, as long as it doesn't panic:
+- **Worker.** A block has the log's minutes for its attempt and reader, whether it's pushed or
+  fetched, and a request for an original gets that very block.
+- **Merger.** No message or crash changes a sealed file, and all of it is recorded as being on disk.
+  A file holds only blocks that were pushed for its reader, and never two from one producer. A merger
+  announces and serves only sealed files: a list of contents says exactly what each chunk holds, and
+  a chunk is served just as it is in the file. It answers each request for a sealed file's list or
+  one of its chunks.
+- **Coordinator.** It accepts each producer's first attempt to report, and never replaces it. Each
+  reader that it starts is sent those attempts, and the list of contents that was announced for that
+  reader, or an empty one if none has arrived. The job's totals are the ones that the running readers
+  reported, each under its own reader, and there are none until all have.
+- **Reader.** It reports only its tally's total. A tally has one just when it has consumed exactly
+  one block from each accepted attempt, and it's the sum of those blocks. A reader never asks for a
+  superseded original, or for a chunk that's listed with a superseded attempt. As long as chunks
+  arrive as listed and originals are its own accepted ones, it has a fetch in flight until it has a
+  total, even after giving up on its merger, and then it reports. Each fetch in flight has been
+  requested, with a timer, and is requested again whenever it's overdue.
+
+Proved of the parts together, in src/planning.stet and src/exactly_once.stet:
 - A plan has every listed chunk whose attempts are all accepted, once, and no other chunk. It has an
   original for each producer that those chunks lack, once, and no other original.
+- A plan made from a sealed file's list brings exactly one block from each accepted attempt, and no
+  other block. In any order and with any repeats, they complete a tally, whose total is the sum of
+  the originals. That takes as given that an accepted attempt pushed the same block that it kept.
 
-Checked on every run: each reported total equals a direct sum of the accepted attempts from the
-viewing log. The program panics if one doesn't.
+Proved of the command: the options become the scenario unchanged, and no report is printed until both
+runs have passed the check below.
 
-Only tested, on whole jobs with generated sizes and faults, and on each node alone:
-- that the nodes pass on the right blocks, lists and totals, and that readers follow their plans;
-- when files are sealed, and that jobs finish, even with every merger down;
-- the simulated network and disks, and the report's counts and times.
+Checked on every run: every reader has a total, which equals a direct sum of the accepted attempts
+from the viewing log. The program panics if not. The check itself is only tested.
+
+The proofs stop at each node's outbox, and none is about a whole running job. So these are only
+tested, on whole jobs with generated sizes and faults, and on each part alone:
+- that the simulation hands each message to the right node unaltered, and that no node panics;
+- that a write has finished before a merger records it, and so before a seal is announced;
+- when files are sealed, how long timers run, when readers get their turns, and that jobs finish,
+  even with every merger down;
+- which worker and merger each task uses, and how the log and the faults follow from the seed;
+- the simulated network, disks and crashes;
+- that the command reads its options and runs that scenario, its trace, and the report's numbers.
