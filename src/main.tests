@@ -137,6 +137,16 @@ test "an option that's out of range is refused by name" with scenarios {
   })
 }
 
+test "a job that outlasts the simulated clock gets an error, and no report" with scenarios {
+  with_tool(() => {
+    expect run_command("{small_job} --loss 20 --crash-rate 0 --seal-wait 320255973h30m6s")
+      == CommandResult {
+        exit_code: 1,
+        stderr: "premerge: the job outlasts the simulated clock, which ends at about 36,000 years\n",
+      }
+  })
+}
+
 type Slip = wrong_total | wrong_attempt | missing_reader | missing_producer
 
 test "the check against the log notices a wrong total or attempt, and one that's left out" {
