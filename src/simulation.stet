@@ -61,6 +61,8 @@ type Cluster {
   agenda: Heap<Scheduled> = Heap(),
   next_sequence: Int = 0,
 }
+  // Nothing happens on a clock that has stopped, where every delay would take no time.
+  claim @now + 1us > @now
 
 // Runs until the coordinator has every total. `watch` sees each event, with its time.
 pub fn run<E>(scenario: Scenario, watch: fn(Duration, Event) fails E) -> Outcome {
