@@ -38,7 +38,7 @@
 - "Disk reads saved" compares two simulated runs of the same seed and fault rates, so it includes
   repeated reads, and can be negative. The rest of the report is about the run with mergers, apart
   from the "Without merging" column.
-- The simulated clock stops at about 36,000 years. A job whose `--seal-wait` takes it that far still
-  finishes, with the right totals, but its times and disk reads mean little.
+- The simulated clock ends at about 36,000 years. If either run gets that far, the command says so
+  and exits with 1, without a report.
 - `--loss` and `--task-failures` have to be below 100, or the job could never finish. A bad option
   exits with 2. Sizes are limited only by memory.

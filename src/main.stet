@@ -2,12 +2,13 @@
 //
 // Simulates one job twice, with mergers and without, and reports its totals and what merging saved.
 import cli
+import io
 import ./blocks { ChunkSize }
 import ./crashes { Crashes, Rate }
 import ./job { Count, Job }
 import ./network { NetworkFaults }
 import ./report
-import ./simulation { Outcome, Scenario }
+import ./simulation { OutOfTime, Outcome, Scenario }
 import ./tracing
 import ./workload { Percent, PercentBelow100, Workload }
 
@@ -96,6 +97,17 @@ claim before report.summary(merged, unmerged) {
 
 fn main() -> u8 {
   options = cli.read<Options>("premerge") catch e { return cli.report(e) }
+  compare_runs(options) catch OutOfTime(_) {
+    return io.report(
+      1,
+      "premerge: the job outlasts the simulated clock, which ends at about 36,000 years",
+    )
+  }
+
+  0
+}
+
+fn compare_runs(options: Options) {
   scenario = options.scenario()
   merged = simulation.run(scenario, (now, event) => {
     if options.trace and tracing.line(now, event) is some(line) { Console.print(line) }
@@ -110,5 +122,4 @@ fn main() -> u8 {
 
   if options.by_reader { Console.print(report.by_reader(merged)) }
   Console.print(report.summary(merged, unmerged))
-  0
 }

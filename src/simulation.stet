@@ -12,6 +12,12 @@ import ./reader { PickupCounts, Reader }
 import ./worker { Worker }
 import ./workload { Stream, Workload }
 
+// The longest Duration, about 36,000 years. Any later time is clamped to it.
+const end_of_time = 1us * (1 << 60)
+
+// The job was still running when the clock reached its end.
+pub data OutOfTime {}
+
 pub data Scenario {
   job: Job,
   workload: Workload,
@@ -99,6 +105,8 @@ fn Cluster.schedule(edit self, delay: Duration, take event: Event) {
 // Moves the clock on to the next event, and returns it.
 fn Cluster.advance(edit self) -> Event {
   next = @agenda.pop(is_earlier) else panic("an unfinished job always has a timer set")
+  if next.due == end_of_time { fail OutOfTime {} }
+
   @now = next.due
   if next.event is :arrival(sender, :to_merger(id, body)) and @mergers_down.has(id) {
     return :loss(sender, :to_merger(id, body))

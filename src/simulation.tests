@@ -166,6 +166,32 @@ test "every rule holds when mergers crash during writes, seals and fetches" {
   expect lost_blocks > 0 and unsealed_files > 0 and fallbacks > 0 and merged_blocks > 0
 }
 
+test "a wait that ends just before the clock does changes nothing but the job's time" {
+  faults = NetworkFaults { loss: 20.0 }
+  usual = Scenario {
+    job: Job { ..small_job, seal_wait: 1h },
+    workload: Workload { seed: 1 },
+    faults,
+  }
+
+  outcome = run_checked(usual)
+  extra = end_of_time - 1us - outcome.elapsed
+  expect run_checked(Scenario { ..usual, job: Job { ..small_job, seal_wait: 1h + extra } })
+    == Outcome { ..outcome, elapsed: end_of_time - 1us }
+}
+
+test "a job isn't stopped by a seal or a restart that would come after the clock's end" {
+  workload = Workload { seed: 1 }
+  patient = Scenario { job: Job { ..small_job, seal_wait: end_of_time }, workload }
+  dead = Scenario {
+    job: small_job,
+    workload,
+    crashes: Crashes { per_hour: 1e9, downtime: end_of_time },
+  }
+
+  for scenario in [patient, dead] { expect run_checked(scenario).elapsed < 1m }
+}
+
 test "another seed crashes the mergers at other times" {
   crashes = Crashes { per_hour: 60.0 }
   times = [1, 2].map(seed => {
