@@ -63,6 +63,18 @@ test "a trace shows a spoiled chunk being bypassed, and then the usual report" w
   })
 }
 
+const dead_mergers = "--loss 0 --duplicates 0 --late 0 --stragglers 0 --task-failures 0"
+  + " --crash-rate 1e9 --downtime 24h"
+
+test "24 pushes and 10 requests for a seal are lost if every merger is down" with scenarios {
+  with_tool(() => {
+    lines = run_command("{small_job} {dead_mergers} --trace").stdout.lines()
+    expect lines.count(line => line.ends_with("(lost)")) == 34
+    expect lines.first_where(line => line.starts_with("Messages"))
+      == "Messages  122 sent, 34 lost, 0 duplicated, 0 late"
+  })
+}
+
 const every_option = "--seed 7 --producers 11 --readers 12 --workers 13 --mergers 14 --chunk-size 5"
   + " --seal-wait 16m --loss 17 --duplicates 18 --late 19 --stragglers 20 --task-failures 21"
   + " --crash-rate 22 --downtime 23h"
