@@ -77,13 +77,31 @@ fn Outages.see(edit self, now: Duration, event: Event) {
   }
 }
 
+// An onlooker's own count of what the report counts.
+type Census { losses: Int = 0, pushes_received: Int = 0 }
+
+fn Census.see(edit self, event: Event) {
+  if event is :loss(_, _) { @losses += 1 }
+  if event is :arrival(_, :to_merger(_, :push(_))) { @pushes_received += 1 }
+}
+
+fn Census.check(self, outcome: Outcome) {
+  expect outcome.traffic.lost == @losses
+  expect outcome.pushes.sum(
+    pushes => pushes.merged + pushes.repeated + pushes.too_late + pushes.lost_in_crash
+  ) == @pushes_received
+}
+
 fn run_checked(scenario: Scenario) -> Outcome {
   var witness = Witness {}, outages = Outages { downtime: scenario.crashes.downtime }
+  var census = Census {}
   outcome = run(scenario, (now, event) => {
     witness.see(event)
     outages.see(now, event)
+    census.see(event)
   })
 
+  census.check(outcome)
   expect outcome.merger_crashes == outages.count
 
   var totals = List.filled(scenario.job.readers, 0)
