@@ -32,6 +32,9 @@
   The report calls that push "repeated", or "too late" if the file had begun to seal.
 - A crash loses a merger's unfinished chunks and unfinished writes, and reopens a file whose seal
   wasn't yet on disk. A write is never torn. Messages to a merger are lost while it's down.
+- The report's "lost" messages include those that found their merger down. Such a push isn't in the
+  "Pushes" row, which has only those that a merger received. Each copy of a duplicated message counts
+  as lost or late by itself.
 - A message takes 1 to 3 ms, or a tenth of that between a reader and its merger.
 - A disk does one operation at a time, at 8 ms plus 40 µs for each block. A repeated request for a
   read that's still queued costs nothing, and any other repeat is read again.

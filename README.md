@@ -13,7 +13,7 @@ and delayed, attempts stall or die, and mergers crash.
 That runs 2,000 producers and 100 readers, once with mergers and once without, and prints:
 
     Attempts  2,000 accepted, 46 superseded
-    Messages  277,857 sent, 1,387 lost, 2,776 duplicated, 2,859 late
+    Messages  277,857 sent, 5,611 lost, 2,776 duplicated, 2,859 late
     Pushes    194,017 merged, 5,614 repeated, 2 too late, 958 lost in crashes
     Mergers   9 crashes
     Files     100 sealed, 0 given up on

@@ -26,10 +26,7 @@ pub fn Network.new(seed: Int, faults: NetworkFaults) -> Network {
 // Returns how long each copy of a message takes to arrive. There are no copies if it's lost.
 pub fn Network.transmit(edit self, sender: Node, recipient: Node) -> List<Duration> {
   @traffic.sent += 1
-  if @happens(@faults.loss) {
-    @traffic.lost += 1
-    return []
-  }
+  if @happens(@faults.loss) { return [] }
 
   var delays: List<Duration> = [@delay(sender, recipient)]
   if @happens(@faults.duplicates) {
@@ -39,6 +36,9 @@ pub fn Network.transmit(edit self, sender: Node, recipient: Node) -> List<Durati
 
   delays
 }
+
+// `transmit` doesn't count losses, since a copy can still be lost as it arrives.
+pub fn Network.count_loss(edit self) { @traffic.lost += 1 }
 
 fn Network.delay(edit self, sender: Node, recipient: Node) -> Duration {
   latency = if are_near(sender, recipient) { 100us } else { 1ms }
@@ -67,9 +67,8 @@ test "a healthy network delivers once, and fastest between a reader and its merg
 test "faults happen about as often as they're asked to" {
   var network = Network(1, NetworkFaults { loss: 20.0, duplicates: 50.0, late: 10.0 })
   delays = List.filled_by(10_000, _ => network.transmit(:worker(0), :merger(0)))
-  expect delays.count(copies => copies.size == 0) == network.traffic.lost
   expect delays.count(copies => copies.size == 2) == network.traffic.duplicated
-  expect 1_800 < network.traffic.lost < 2_200
+  expect 1_800 < delays.count(copies => copies.size == 0) < 2_200
   expect 3_800 < network.traffic.duplicated < 4_200
   expect delays.sum(copies => copies.count(delay => delay > 3ms)) == network.traffic.late
   expect 1_050 < delays.sum(copies => copies.count(delay => delay > 3ms)) < 1_350

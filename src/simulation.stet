@@ -118,7 +118,7 @@ fn Cluster.advance(edit self) -> Event {
 fn Cluster.handle(edit self, event: Event) {
   match event {
     :arrival(_, message) | :timer(message) => @deliver(message)
-    :loss(_, _) => {}
+    :loss(_, _) => @network.count_loss()
     :disk_done(node, crashes_before) => if @drives[node].crashes == crashes_before {
       @finish_disk_operation(node)
     }

@@ -23,7 +23,7 @@ expect_line first 'Disk reads saved: .* \(8[0-9].[0-9]%\)'
 # README.md shows this report, so change them together.
 diff - first <<'END'
 Attempts  2,000 accepted, 46 superseded
-Messages  277,857 sent, 1,387 lost, 2,776 duplicated, 2,859 late
+Messages  277,857 sent, 5,611 lost, 2,776 duplicated, 2,859 late
 Pushes    194,017 merged, 5,614 repeated, 2 too late, 958 lost in crashes
 Mergers   9 crashes
 Files     100 sealed, 0 given up on
