@@ -75,6 +75,17 @@ test "24 pushes and 10 requests for a seal are lost if every merger is down" wit
   })
 }
 
+test "a file counts as sealed even if its announcements are lost" with scenarios {
+  with_tool(() => {
+    lines = run_command("--producers 2 --readers 1 --loss 60 --trace").stdout.lines()
+    expect lines.filter(line => line.contains("sealed file")) == [
+      "  18.1378  merger 0 > coordinator: sealed file 0 [1.2] (lost)",
+      "  20.1295  merger 0 > coordinator: sealed file 0 [1.2] (lost)",
+    ]
+    expect lines.any(line => line.starts_with("Files     1 sealed,"))
+  })
+}
+
 const every_option = "--seed 7 --producers 11 --readers 12 --workers 13 --mergers 14 --chunk-size 5"
   + " --seal-wait 16m --loss 17 --duplicates 18 --late 19 --stragglers 20 --task-failures 21"
   + " --crash-rate 22 --downtime 23h"
