@@ -78,11 +78,15 @@ fn Outages.see(edit self, now: Duration, event: Event) {
 }
 
 // An onlooker's own count of what the report counts.
-type Census { losses: Int = 0, pushes_received: Int = 0 }
+type Census { losses: Int = 0, pushes_received: Int = 0, announced: Set<ReaderId> = Set() }
 
 fn Census.see(edit self, event: Event) {
   if event is :loss(_, _) { @losses += 1 }
   if event is :arrival(_, :to_merger(_, :push(_))) { @pushes_received += 1 }
+  if event is :arrival(_, message) | :loss(_, message)
+      and message is :to_coordinator(:sealed(reader, _)) {
+    @announced.add(reader)
+  }
 }
 
 fn Census.check(self, outcome: Outcome) {
@@ -90,6 +94,9 @@ fn Census.check(self, outcome: Outcome) {
   expect outcome.pushes.sum(
     pushes => pushes.merged + pushes.repeated + pushes.too_late + pushes.lost_in_crash
   ) == @pushes_received
+
+  // An announcement may still be on its way when the job ends.
+  expect @announced.size <= outcome.sealed_files <= outcome.totals.size
 }
 
 fn run_checked(scenario: Scenario) -> Outcome {
