@@ -26,7 +26,7 @@ pub type Coordinator {
   job: Job,
   pub readonly acceptance: Acceptance,
   pub readonly attempts_started: Int = 0,
-  pub readonly manifests: Map<ReaderId, Frozen<Manifest>> = Map(),
+  manifests: Map<ReaderId, Frozen<Manifest>> = Map(),
   readers: List<ReaderState>,
   queued_readers: Deque<ReaderId> = Deque(),
   running_readers: Int = 0,

@@ -37,6 +37,8 @@ pub fn Merger.new(id: Size, job: Job) -> Merger {
   Merger { id, job }
 }
 
+pub fn Merger.sealed_files(self) -> Int { @files.count((_, file) => file.phase == :sealed) }
+
 // All that a merger tells other nodes is a sealed file's list of contents, or one of its chunks.
 spec fn Merger.may_take(self, action: Action) -> Bool {
   match action {

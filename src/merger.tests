@@ -66,6 +66,15 @@ test "a file that no push reached is sealed empty" {
   expect merger.answer(:seal_stored(0)) == announcement([])
 }
 
+test "a file counts as sealed once its seal is on disk" {
+  var merger = Merger(0, small_job)
+  for reader in [0, 1] { _ = merger.answer(:push(block(0, reader))) }
+  _ = merger.answer(:seal(0))
+  expect merger.sealed_files() == 0
+  _ = merger.answer(:seal_stored(0))
+  expect merger.sealed_files() == 1
+}
+
 test "each push is counted once, by what became of it, across files and crashes" {
   var merger = Merger(0, small_job)
   for reader in [0, 1, 0, 1] { _ = merger.answer(:push(block(0, reader))) }

@@ -30,7 +30,7 @@ pub data Outcome {
   accepted: Accepted,
   elapsed: Duration,
   attempts: Int,
-  sealed_files: Int,  // those that the coordinator heard of
+  sealed_files: Int,
   merger_crashes: Int,
   traffic: Traffic,
   disks: DiskUsage,
@@ -193,7 +193,7 @@ fn Cluster.outcome(self, take totals: List<Size>) -> Outcome {
     accepted: Accepted { numbers: accepted.numbers },
     elapsed: @now,
     attempts: @coordinator.attempts_started,
-    sealed_files: @coordinator.manifests.size,
+    sealed_files: @mergers.sum(merger => merger.sealed_files()),
     merger_crashes: @drives.map((_, drive) => drive.crashes).sum(),
     traffic: @network.traffic,
     disks,
