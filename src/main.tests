@@ -75,6 +75,14 @@ test "24 pushes and 10 requests for a seal are lost if every merger is down" wit
   })
 }
 
+test "every file is given up on if every merger is down" with scenarios {
+  with_tool(() => {
+    lines = run_command("{small_job} {dead_mergers}").stdout.lines()
+    expect lines.first_where(line => line.starts_with("Files"))
+      == "Files     0 sealed, 2 given up on"
+  })
+}
+
 test "a file counts as sealed even if its announcements are lost" with scenarios {
   with_tool(() => {
     lines = run_command("--producers 2 --readers 1 --loss 60 --trace").stdout.lines()
