@@ -16,11 +16,19 @@ type Witness {
   // by producer, the attempt that the coordinator heard first
   first_finished: Map<Size, Size> = Map(),
   manifests: Map<ReaderId, Manifest> = Map(),
+  // those whose seal, or one of whose chunks, took five requests
+  out_of_tries: Set<ReaderId> = Set(),
 }
 
 fn Witness.see(edit self, event: Event) {
   if event is :arrival(_, :to_coordinator(:finished(attempt))) {
     _ = @first_finished.get_or_insert(attempt.producer, attempt.number)
+  }
+
+  if event is :timer(
+    :to_coordinator(:seal_due(reader, 5)) | :to_reader(reader, :fetch_overdue(:chunk(_), 5))
+  ) {
+    @out_of_tries.add(reader)
   }
 
   if event is :arrival(_, message) | :loss(_, message) { @check(message) }
@@ -57,6 +65,21 @@ fn Witness.check(edit self, message: Message) {
     }
     :to_worker(_, :fetch_original(attempt, _)) => expect @is_accepted(attempt)
     else => {}
+  }
+}
+
+// A reader uses all that's usable in its file, unless the report says that the file was given up
+// on.
+fn Witness.check_pickup(self, job: Job, reader: ReaderId, pickup: PickupCounts) {
+  if pickup.gave_up_on_merger {
+    expect @out_of_tries.has(reader)
+  } else if job.mergers > 0 {
+    expect @manifests.has(reader)
+    chunks = @manifests[reader].chunks
+    usable = chunks.filter(chunk => chunk.all(attempt => @is_accepted(attempt)))
+    expect pickup.chunks_planned == usable.size
+    expect pickup.chunks_bypassed == chunks.size - usable.size
+    expect pickup.blocks_from_chunks == usable.sum(chunk => chunk.size)
   }
 }
 
@@ -120,7 +143,8 @@ fn run_checked(scenario: Scenario) -> Outcome {
   }
 
   expect outcome.totals.map(total => Int(total)) == totals
-  for pickup in outcome.pickups {
+  for reader, pickup in outcome.pickups {
+    witness.check_pickup(scenario.job, reader, pickup)
     expect pickup.blocks_from_chunks + pickup.blocks_from_originals == scenario.job.producers
   }
 
