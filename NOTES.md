@@ -28,6 +28,7 @@
 - After five unanswered requests for a seal, the reader is started without its file, unless the list
   of contents arrives while it waits for its turn. After five for a chunk, the reader gives up on the
   file and fetches originals for all that it lacks. A merger that's merely slow is treated the same.
+  Either way the report calls the file "given up on", and also "sealed" if its merger did seal it.
 - A merger refuses a second block from a producer, even if the first was from a superseded attempt.
   The report calls that push "repeated", or "too late" if the file had begun to seal.
 - A crash loses a merger's unfinished chunks and unfinished writes, and reopens a file whose seal

@@ -76,12 +76,12 @@ pub fn Coordinator.totals(self) -> List<Size>? {
   @readers.filter_map(state => if state is :done(minutes) { minutes } else { none })
 }
 
-// A reader is started with the accepted attempts, and with its own file's list of contents, or an
-// empty one if none has arrived.
+// A reader is started with the accepted attempts, and with its own file's list of contents if that
+// has arrived.
 spec fn Coordinator.may_take(self, action: Action) -> Bool {
   match action {
-    :send(:to_reader(reader, :start(accepted, manifest))) => @acceptance.complete == accepted
-      and manifest.chunks == if @manifests.has(reader) { @manifests[reader].chunks } else { [] }
+    :send(:to_reader(reader, :start(accepted, manifest))) =>
+      @acceptance.complete == accepted and manifest == @manifests.get(reader)
     :send(:to_worker(worker, :run(attempt) | :acknowledged(attempt))) =>
       worker == @job.worker_of(attempt)
     :send(:to_merger(merger, :seal(reader))) => @job.merger_of(reader) == merger
@@ -248,7 +248,6 @@ fn Coordinator.start_readers(edit self, edit outbox: Outbox) {
 fn Coordinator.send_start(self, reader: ReaderId, edit outbox: Outbox) {
   accepted =
     @acceptance.complete else panic("readers are queued after the last attempt is accepted")
-  manifest = @manifests.get(reader) else Frozen.of(Manifest { chunks: [] })
-  outbox.push(:send(:to_reader(reader, :start(accepted, manifest))))
+  outbox.push(:send(:to_reader(reader, :start(accepted, @manifests.get(reader)))))
   outbox.push(:set_timer(retry_interval, :to_coordinator(:total_overdue(reader))))
 }

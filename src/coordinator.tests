@@ -29,6 +29,10 @@ fn start(reader: ReaderId, take chunks: List<List<Attempt>>) -> Message {
   :to_reader(reader, :start(Frozen.of(Accepted { numbers: [0, 0] }), listing(chunks)))
 }
 
+fn start_without_file(reader: ReaderId) -> Message {
+  :to_reader(reader, :start(Frozen.of(Accepted { numbers: [0, 0] }), none))
+}
+
 fn with_producers_done(job: Job) -> Coordinator {
   var coordinator = Coordinator(job)
   for producer in 0..job.producers { _ = coordinator.answer(:finished(attempt(producer))) }
@@ -80,7 +84,7 @@ test "after the last producer, a full file's reader starts, and other files wait
 test "a reader whose merger never answers starts without a merged file" {
   var coordinator = with_producers_done(small_job)
   expect coordinator.sends(:seal_due(0, 4)) == [:to_merger(0, :seal(0))]
-  expect coordinator.sends(:seal_due(0, 5)) == [start(0, [])]
+  expect coordinator.sends(:seal_due(0, 5)) == [start_without_file(0)]
 }
 
 test "a seal is requested five times, a second apart" {
@@ -93,19 +97,19 @@ test "a seal is requested five times, a second apart" {
 test "four readers run for each worker, and the rest take turns, with any list that has arrived" {
   var coordinator = with_producers_done(Job { ..small_job, readers: 10, workers: 2 })
   for reader in 0..8 {
-    expect coordinator.sends(:seal_due(reader, 5)) == [start(reader, [])]
+    expect coordinator.sends(:seal_due(reader, 5)) == [start_without_file(reader)]
   }
 
   for reader in [9, 8] { expect coordinator.sends(:seal_due(reader, 5)) == [] }
   expect coordinator.sends(:sealed(8, listing([[attempt(1)]]))) == []
-  expect coordinator.sends(:total(3, 30)) == [start(9, [])]
+  expect coordinator.sends(:total(3, 30)) == [start_without_file(9)]
   expect coordinator.sends(:total(3, 30)) == []
   expect coordinator.sends(:total(0, 12)) == [start(8, [[attempt(1)]])]
 }
 
 test "a reader is asked until it reports, and a repeated report doesn't end the job" {
   var coordinator = with_producers_done(Job { ..small_job, mergers: 0 })
-  expect coordinator.sends(:total_overdue(1)) == [start(1, [])]
+  expect coordinator.sends(:total_overdue(1)) == [start_without_file(1)]
   for _ in 0..2 { _ = coordinator.answer(:total(1, 30)) }
   expect coordinator.answer(:total_overdue(1)) == []
   expect coordinator.totals() is none

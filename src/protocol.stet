@@ -51,7 +51,7 @@ pub type ToMerger =
   | seal_stored(ReaderId)                    // from the disk
 
 pub type ToReader =
-  | start(Frozen<Accepted>, Frozen<Manifest>)
+  | start(Frozen<Accepted>, Frozen<Manifest>?)  // with none if no sealed file was heard of
   | chunk(index: Size, List<Block>)
   | original(Block)
   | fetch_overdue(Fetch, tries: Int)  // from a timer

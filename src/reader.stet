@@ -1,6 +1,6 @@
 // A reader totals one title. It follows its plan, a few fetches at a time, and turns to the
 // original blocks if its merger stops answering.
-import ./blocks { Accepted, Block, Manifest, ReaderId }
+import ./blocks { Accepted, Attempt, Block, Manifest, ReaderId }
 import ./job { Job }
 import ./planning
 import ./protocol { Action, Fetch, Message, Outbox, ToReader, added, merger_tries, retry_interval }
@@ -13,7 +13,7 @@ pub data PickupCounts {
   chunks_bypassed: Int = 0,
   blocks_from_chunks: Int = 0,
   blocks_from_originals: Int = 0,
-  gave_up_on_merger: Bool = false,
+  gave_up_on_merger: Bool = false,  // over a chunk, or over the seal before the reader started
 }
 
 pub type Reader { id: ReaderId, job: Job, pickup: Pickup? = none }
@@ -44,7 +44,7 @@ pub fn Reader.receive(edit self, message: ToReader, edit outbox: Outbox) {
       after.tally.accepted == before.tally.accepted and after.manifest == before.manifest
     none => message is :start(accepted, manifest)
       and after.tally.accepted == accepted
-      and after.manifest.chunks == manifest.chunks
+      and after.manifest.chunks == chunks_in(manifest)
   }
 
   // It consumes only blocks that it's sent.
@@ -115,17 +115,19 @@ fn Pickup.new(
   reader: ReaderId,
   job: Job,
   accepted: Frozen<Accepted>,
-  manifest: Manifest,
+  announced: Frozen<Manifest>?,
 ) -> Pickup {
-  claim result.job == job and result.manifest == manifest
+  claim result.job == job and result.manifest.chunks == chunks_in(announced)
   claim result.tally.reader == reader and result.tally.accepted == accepted
   claim result.tally.consumed.size == 0
   claim result.is_on_course() and result.in_flight.is_empty()
 
+  manifest = announced else Frozen.of(Manifest { chunks: [] })
   plan = planning.plan(accepted, manifest)
   counts = PickupCounts {
     chunks_planned: plan.chunks.size,
     chunks_bypassed: manifest.chunks.size - plan.chunks.size,
+    gave_up_on_merger: announced is none and job.merger_of(reader) is not none,
   }
 
   fetches = plan.chunks.map(index => Fetch.chunk(index))
@@ -244,6 +246,10 @@ spec fn requests(actions: [Action], fetch: Fetch) -> Bool {
     and actions.any(
       action => action is :set_timer(_, :to_reader(_, :fetch_overdue(timed, _))) and timed == fetch
     )
+}
+
+spec fn chunks_in(announced: Frozen<Manifest>?) -> [List<Attempt>] {
+  if announced is some(manifest) { manifest.chunks } else { [] }
 }
 
 spec fn blocks_in(message: ToReader) -> [Block] {

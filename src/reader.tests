@@ -101,6 +101,19 @@ test "a chunk is requested five times, a second apart, and then its original is"
   expect outbox.first() == :send(ask_worker(0, attempt(0)))
 }
 
+test "a missing file was given up on, unless there are no mergers, and an empty one wasn't" {
+  (mergers, has_file, gave_up) = each((1, false, true), (0, false, false), (1, true, false))
+  var reader = Reader(0, Job { ..small_job, mergers })
+  begin: ToReader = if has_file {
+    start([0], [])
+  } else {
+    :start(Frozen.of(Accepted { numbers: [0] }), none)
+  }
+
+  expect reader.answer(begin) == [ask_worker(0, attempt(0))]
+  expect reader.counts().gave_up_on_merger == gave_up
+}
+
 test "giving up on a merger also drops the chunks that weren't requested yet" {
   var reader = Reader(0, small_job)
   chunks: List<List<Attempt>> = List.filled_by(6, producer => [attempt(producer)])

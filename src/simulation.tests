@@ -52,11 +52,11 @@ fn Witness.check(edit self, message: Message) {
       expect blocks.all(block => block.reader == reader)
     }
 
-    // A reader is given the accepted attempts, and its own list of contents or an empty one.
+    // A reader is given the accepted attempts, and its own list of contents or none.
     :to_reader(reader, :start(accepted, manifest)) => {
       expect accepted.numbers.size == @first_finished.size
       for producer, number in accepted.numbers { expect @first_finished[producer] == number }
-      expect manifest.chunks.is_empty() or manifest.chunks == @manifests[reader].chunks
+      if manifest is some(listed) { expect listed.chunks == @manifests[reader].chunks }
     }
 
     // Nothing from a superseded attempt is ever fetched.
