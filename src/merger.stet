@@ -52,6 +52,11 @@ spec fn Merger.may_take(self, action: Action) -> Bool {
   }
 }
 
+// A file that nothing has reached yet is open and empty.
+spec fn Merger.file_of(self, reader: ReaderId) -> MergedFile {
+  if @files.has(reader) { @files[reader] } else { MergedFile(@job.chunk_size) }
+}
+
 pub fn Merger.receive(edit self, message: ToMerger, edit outbox: Outbox) {
   claim (old outbox).is_prefix_of(outbox)
   claim every action in added(old outbox, outbox) { @may_take(action) }
@@ -76,6 +81,31 @@ pub fn Merger.receive(edit self, message: ToMerger, edit outbox: Outbox) {
     }
   }
 
+  // An open file takes each producer's first block.
+  claim if message is :push(block) {
+    earlier = (old self).file_of(block.reader)
+    if earlier.phase == :open
+        and earlier.blocks.all(held => held.attempt.producer != block.attempt.producer) {
+      @file_of(block.reader).blocks == earlier.blocks + [block]
+    }
+  }
+
+  // A file stops taking blocks only when it's asked to, or is complete.
+  claim every reader, file in @files {
+    if file.phase != :open and (old self).file_of(reader).phase == :open {
+      message == :seal(reader) or file.blocks.size == @job.producers
+    }
+  }
+
+  // Nothing counts as stored, and no file as sealed, until the disk says so.
+  claim every reader, file in @files {
+    earlier = (old self).file_of(reader)
+    if message != :seal_stored(reader) {
+      (file.phase == :sealed) == (earlier.phase == :sealed)
+        and (file.stored == earlier.stored or message == :chunk_stored(reader, file.stored))
+    }
+  }
+
   match message {
     :push(block) => @merge(block, edit outbox)
     :seal(reader) => @seal(reader, edit outbox)
@@ -91,6 +121,13 @@ pub fn Merger.receive(edit self, message: ToMerger, edit outbox: Outbox) {
 pub fn Merger.crash(edit self) {
   claim every reader, file in @files {
     (old @files).has(reader) and file.blocks.is_prefix_of((old @files)[reader].blocks)
+  }
+
+  // A crash keeps just what's on disk, and reopens a file whose seal isn't.
+  claim every reader, file in old @files {
+    @files.has(reader)
+      and @files[reader].blocks == file.blocks[..file.stored]
+      and (file.phase == :sealed or @files[reader].phase == :open)
   }
 
   for _, edit file in @files {
