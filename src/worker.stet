@@ -19,6 +19,13 @@ pub type Worker {
 
   claim every method { identical(@workload, old @workload) }
 
+  // Originals are never discarded, since a reader may fall back on them at any time.
+  claim every method {
+    every attempt, _ in old @outputs { @outputs.has(attempt) }
+  }
+
+  claim every _, output in @outputs { output.size == @job.readers }
+
 pub fn Worker.new(id: Size, job: Job, workload: Workload) -> Worker {
   claim identical(result.workload, workload)
 
