@@ -50,12 +50,12 @@ pub fn MergedFile.append(edit self, block: Block) -> AppendResult {
 
 // Records that the disk has the first `size` blocks.
 pub fn MergedFile.mark_stored(edit self, size: Size) {
-  require size <= @blocks.size
+  require @phase != :sealed and size <= @blocks.size
 
   claim @blocks == old @blocks and @phase == old @phase
-  claim if @phase != :sealed { @stored == size }
+  claim @stored == size
 
-  if @phase != :sealed { @stored = size }
+  @stored = size
 }
 
 pub fn MergedFile.begin_sealing(edit self) {
