@@ -7,6 +7,13 @@
 - **Can an accepted attempt's original blocks be lost?** SPEC.md only has mergers crash. Here an
   attempt can die before it reports, but the coordinator, the readers and the workers' disks never fail.
 - **Where does the viewing log come from?** SPEC.md gives no input format, so it's made from the seed.
+- **Should the job wait for a merger that's busy, but not down?** SPEC.md leaves the time of a seal
+  open. Here it gets 5 s to answer, like a dead one, so a backlog of writes can waste all the merging:
+  `--mergers 1 --chunk-size 8 --crash-rate 0` gives up on every file, unless you add `--seal-wait 3m`.
+  A merger could answer "still sealing" instead, which would save those reads but delay the readers.
+- **Should sizes and waits have limits?** SPEC.md gives none, so there are none. Too large a job runs
+  out of memory. Every crash is simulated, even while nothing else happens, so at the default rates a
+  century of `--seal-wait` takes about 20 s to run, and the longest wait would take hours.
 
 ## Rules that must always hold
 1. Nothing counts twice and nothing is left out: a reader's total is the sum of exactly one block
@@ -33,6 +40,7 @@
   The report calls that push "repeated", or "too late" if the file had begun to seal.
 - A crash loses a merger's unfinished chunks and unfinished writes, and reopens a file whose seal
   wasn't yet on disk. A write is never torn. Messages to a merger are lost while it's down.
+- If a complete file is reopened, or its announcement is lost, it waits for `--seal-wait` like the rest.
 - The report's "lost" messages include those that found their merger down. Such a push isn't in the
   "Pushes" row, which has only those that a merger received. Each copy of a duplicated message counts
   as lost or late by itself.
@@ -42,6 +50,7 @@
 - "Disk reads saved" compares two simulated runs of the same seed and fault rates, so it includes
   repeated reads, and can be negative. The rest of the report is about the run with mergers, apart
   from the "Without merging" column.
+- A run ends when the coordinator has the last total. Disk work that's unfinished then isn't counted.
 - The simulated clock ends at about 36,000 years. If either run gets that far, the command says so
   and exits with 1, without a report.
 - `--loss` and `--task-failures` have to be below 100, or the job could never finish. A bad option

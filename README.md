@@ -55,16 +55,17 @@ and disks. NOTES.md has the timings and the smaller rules.
 
 Proved of each node, for any messages in any order, as long as it doesn't panic:
 - **Worker.** A block has the log's minutes for its attempt and reader, whether it's pushed or
-  fetched, and a request for an original gets that very block.
+  fetched, and a request for an original gets that very block. No original is ever discarded.
 - **Merger.** No message or crash changes a sealed file, and all of it is recorded as being on disk.
   A file holds only blocks that were pushed for its reader, and never two from one producer. A merger
   announces and serves only sealed files: a list of contents says exactly what each chunk holds, and
   a chunk is served just as it is in the file. It answers each request for a sealed file's list or
-  one of its chunks.
+  one of its chunks. A file takes each producer's first block until it's complete or a seal is
+  requested, and isn't sealed until the disk says so. A crash keeps just what's recorded as on disk.
 - **Coordinator.** It accepts each producer's first attempt to report, and never replaces it. Each
   reader that it starts is sent those attempts, and the list of contents that was announced for that
-  reader, or an empty one if none has arrived. The job's totals are the ones that the running readers
-  reported, each under its own reader, and there are none until all have.
+  reader, if one has arrived. The job's totals are the ones that the running readers reported, each
+  under its own reader, and there are none until all have.
 - **Reader.** It reports only its tally's total. A tally has one just when it has consumed exactly
   one block from each accepted attempt, and it's the sum of those blocks. A reader never asks for a
   superseded original, or for a chunk that's listed with a superseded attempt. As long as chunks
@@ -79,18 +80,20 @@ Proved of the parts together, in src/planning.stet and src/exactly_once.stet:
   other block. In any order and with any repeats, they complete a tally, whose total is the sum of
   the originals. That takes as given that an accepted attempt pushed the same block that it kept.
 
-Proved of the command: the options become the scenario unchanged, and no report is printed until both
-runs have passed the check below.
+Proved of the command: the options become the scenario unchanged, no report is made from a run that
+hasn't passed the check below, and the simulated clock never stands at its end. `--trace` prints as
+the job runs, so it comes before the check.
 
 Checked on every run: every reader has a total, which equals a direct sum of the accepted attempts
 from the viewing log. The program panics if not. The check itself is only tested.
 
 The proofs stop at each node's outbox, and none is about a whole running job. So these are only
-tested, on whole jobs with generated sizes and faults, and on each part alone:
+tested, on whole jobs with generated sizes and faults, on fixed jobs, or on each part alone:
 - that the simulation hands each message to the right node unaltered, and that no node panics;
-- that a write has finished before a merger records it, and so before a seal is announced;
-- when files are sealed, how long timers run, when readers get their turns, and that jobs finish,
+- that a write has finished when the disk says so, and so before a seal is announced;
+- when seals are requested, how long timers run, when readers get their turns, and that jobs finish,
   even with every merger down;
+- that a merger does write each full chunk, and seal a file that's complete or that it's asked to;
 - which worker and merger each task uses, and how the log and the faults follow from the seed;
 - the simulated network, disks and crashes;
 - that the command reads its options and runs that scenario, its trace, and the report's numbers.
