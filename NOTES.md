@@ -9,8 +9,9 @@
 - **Where does the viewing log come from?** SPEC.md gives no input format, so it's made from the seed.
 - **Should the job wait for a merger that's busy, but not down?** SPEC.md leaves the time of a seal
   open. Here it gets 5 s to answer, like a dead one, so a backlog of writes can waste all the merging:
-  `--mergers 1 --chunk-size 8 --crash-rate 0` gives up on every file, unless you add `--seal-wait 3m`.
-  A merger could answer "still sealing" instead, which would save those reads but delay the readers.
+  `--mergers 1 --chunk-size 8 --crash-rate 0` gives up on every file. With `--seal-wait 3m` they're
+  sealed, but half are still given up on, over slow chunks. A merger could answer "still busy" instead,
+  which would save those reads but delay the readers.
 - **Should sizes and waits have limits?** SPEC.md gives none, so there are none. Too large a job runs
   out of memory. Every crash is simulated, even while nothing else happens, so at the default rates a
   century of `--seal-wait` takes about 20 s to run, and the longest wait would take hours.

@@ -80,12 +80,13 @@ Proved of the parts together, in src/planning.stet and src/exactly_once.stet:
   other block. In any order and with any repeats, they complete a tally, whose total is the sum of
   the originals. That takes as given that an accepted attempt pushed the same block that it kept.
 
-Proved of the command: the options become the scenario unchanged, no report is made from a run that
-hasn't passed the check below, and the simulated clock never stands at its end. `--trace` prints as
-the job runs, so it comes before the check.
+Proved of the command: the options become the scenario unchanged, and no report is made from a run
+that hasn't passed the check below. `--trace` prints as the job runs, so it comes before the check.
 
 Checked on every run: every reader has a total, which equals a direct sum of the accepted attempts
 from the viewing log. The program panics if not. The check itself is only tested.
+
+Checked at every event: the simulated clock hasn't reached its end, where delays would take no time.
 
 The proofs stop at each node's outbox, and none is about a whole running job. So these are only
 tested, on whole jobs with generated sizes and faults, on fixed jobs, or on each part alone:
