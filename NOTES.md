@@ -1,37 +1,37 @@
 # Notes
 
 ## Open questions
-- **Can two attempts of one producer differ?** SPEC.md doesn't say. Here they always do: viewers keep
-  watching, so a later attempt reads more minutes from the log. Using a superseded block therefore
-  gives a wrong total, and the totals depend on which attempts were accepted.
-- **Can an accepted attempt's original blocks be lost?** SPEC.md only has mergers crash. Here an
-  attempt can die before it reports, but the coordinator, the readers and the workers' disks never fail.
-- **Where does the viewing log come from?** SPEC.md gives no input format, so it's made from the seed.
-- **Should the job wait for a merger that's busy, but not down?** SPEC.md leaves the time of a seal
-  open. Here it gets 5 s to answer, like a dead one, so a backlog of writes can waste all the merging:
-  `--mergers 1 --chunk-size 8 --crash-rate 0` gives up on every file. With `--seal-wait 3m` they're
-  sealed, but half are still given up on, over slow chunks. A merger could answer "still busy" instead,
-  which would save those reads but delay the readers.
-- **Should sizes and waits have limits?** SPEC.md gives none, so there are none. Too large a job runs
-  out of memory. Every crash is simulated, even while nothing else happens, so at the default rates a
-  century of `--seal-wait` takes about 20 s to run, and the longest wait would take hours.
+None. The owner has settled the earlier five, which are now the first lines under "Other rules".
 
 ## Rules that must always hold
 1. Nothing counts twice and nothing is left out: a reader's total is the sum of exactly one block
-   from each producer's accepted attempt.
+   from each producer's accepted attempt, under any script.
 2. A producer has one accepted attempt, which is never replaced, so all readers count the same one.
 3. A sealed file never changes, whatever arrives later, and even if its merger crashes.
 4. A sealed file's list of contents is exact.
 5. A merged chunk that holds a superseded attempt is bypassed, and original blocks are read instead.
 6. Merging is only a shortcut: the job finishes with the right totals even if every merger is down.
+7. The audit has every consumed block in exactly one column, so each reader's eight counts add up to
+   the number of producers.
+8. Asking for the audit never changes what happens in a run.
 
 ## Other rules
+- Two attempts of one producer may differ. Unless a script says otherwise they always do, since a
+  later one reads more minutes from the log. So the totals depend on which attempts were accepted.
+- Only mergers crash. An attempt can die before it reports, but the coordinator, the readers and the
+  workers' disks never fail.
+- Minutes that no script gives come from the seed.
+- A busy merger gets 5 s to answer, like a dead one, since merging mustn't hold the job up. So a
+  backlog of writes can waste all the merging, as with `--mergers 1 --chunk-size 8 --crash-rate 0`.
+- Sizes and waits have no limits. Too large a job runs out of memory. Every crash is simulated, even
+  while nothing else happens, so at the default rates a century of `--seal-wait` takes about 20 s.
 - Each reader totals one title. Reader `r` uses merger `r % mergers`, and attempt `n` of producer `p`
   runs on worker `(p + n) % workers`.
 - Up to four producers, and later four readers, run at once for each worker. No reader starts until
   every producer has an accepted attempt, and each has up to four fetches in flight.
-- An attempt takes 1 to 3 s. If a producer has no accepted attempt 5 s after its first started, it
-  gets another, then another 10 s later, and so on. All but the accepted one count as superseded.
+- An attempt takes 1 to 3 s, unless it straggles or a script gives its time. If a producer has no
+  accepted attempt 5 s after its first started, it gets another, then another 10 s later, and so on.
+  All but the accepted one count as superseded.
 - A request or a report that gets no answer is repeated each second. Pushes are never repeated.
 - After five unanswered requests for a seal, the reader is started without its file, unless the list
   of contents arrives while it waits for its turn. After five for a chunk, the reader gives up on the
@@ -55,4 +55,14 @@
 - The simulated clock ends at about 36,000 years. If either run gets that far, the command says so
   and exits with 1, without a report.
 - `--loss` and `--task-failures` have to be below 100, or the job could never finish. A bad option
-  exits with 2. Sizes are limited only by memory.
+  exits with 2.
+- A script's numbers are plain digits, with no sign, and its words are in lower case. An attempt's
+  number is out of range above 2^56. Lines may end in CR LF, and a comment may hold any bytes.
+- A line settles only what it says. An attempt with a `takes` never straggles, but may still die at
+  the rate that's given. No rate applies to a scripted push, though it can find its merger down.
+- A `delay` counts as late even if it's by 0s. A scripted crash ignores `--downtime`. One that's for 0s
+  still erases what wasn't on disk, and one that's due after the job's end never happens.
+- The mergers share one stream of random crashes, so scripting one merger's moves the others'.
+- The audit goes by the first start that reached a reader, even if a later one had a list of contents.
+  A block counts as `merged` if its chunk came before its original, even after the reader gave up.
+- With `--audit`, the run without mergers isn't made.
