@@ -45,7 +45,7 @@ fn Options.scenario(self) -> Scenario {
   claim result.job is Job { producers, readers, workers, mergers, chunk_size, seal_wait }
     and (producers, readers, workers, mergers) == (@producers, @readers, @workers, @mergers)
     and (chunk_size, seal_wait) == (@chunk_size, @seal_wait)
-  claim result.workload is Workload { seed, stragglers, task_failures }
+  claim result.workload is Workload { seed, stragglers, task_failures, script: _ }
     and (seed, stragglers, task_failures) == (@seed, @stragglers, @task_failures)
   claim result.faults is NetworkFaults { loss, duplicates, late }
     and (loss, duplicates, late) == (@loss, @duplicates, @late)

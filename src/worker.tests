@@ -8,7 +8,8 @@ const small_job = Job {
 }
 
 const first = Attempt { producer: 0, number: 0 }
-const healthy = Workload { seed: 1 }
+
+fn healthy() -> Workload { Workload { seed: 1 } }
 
 fn Worker.answer(edit self, message: ToWorker) -> Outbox {
   var outbox: Outbox = []
@@ -17,11 +18,11 @@ fn Worker.answer(edit self, message: ToWorker) -> Outbox {
 }
 
 fn block_for(reader: ReaderId) -> Block {
-  Block { attempt: first, reader, minutes: healthy.minutes(first, reader) }
+  Block { attempt: first, reader, minutes: healthy().minutes(first, reader) }
 }
 
 test "an attempt runs once, however often it's requested" {
-  var worker = Worker(0, small_job, healthy)
+  var worker = Worker(0, small_job, healthy())
   expect worker.answer(:run(first)) is [:set_timer(_, :to_worker(0, :computed(_)))]
   expect worker.answer(:run(first)) == []
 }
@@ -30,11 +31,11 @@ test "a straggler takes its whole time" {
   slow = Workload { seed: 1, stragglers: 100.0 }
   var worker = Worker(0, small_job, slow)
   expect worker.answer(:run(first)) is [:set_timer(duration, _)]
-    and duration == healthy.fate(first, 3).duration * 5
+    and duration == healthy().fate(first, 3).duration * 5
 }
 
 test "each block is pushed to its reader's merger, and kept for fetching" {
-  var worker = Worker(0, small_job, healthy)
+  var worker = Worker(0, small_job, healthy())
   expect worker.answer(:computed(first)) == [
     :send(:to_merger(0, :push(block_for(0)))),
     :send(:to_merger(1, :push(block_for(1)))),
@@ -50,12 +51,12 @@ test "each block is pushed to its reader's merger, and kept for fetching" {
 }
 
 test "nothing is pushed if there are no mergers" {
-  var worker = Worker(0, Job { ..small_job, mergers: 0 }, healthy)
+  var worker = Worker(0, Job { ..small_job, mergers: 0 }, healthy())
   expect worker.answer(:computed(first)) is [:write(3, _)]
 }
 
 test "a stored attempt is reported until the coordinator acknowledges it" {
-  var worker = Worker(0, small_job, healthy)
+  var worker = Worker(0, small_job, healthy())
   report: Outbox = [
     :send(:to_coordinator(:finished(first))),
     :set_timer(1s, :to_worker(0, :report_due(first))),

@@ -1,7 +1,8 @@
-// The viewing log, and how each attempt to process it goes. Both follow from the seed alone, so
-// they don't depend on what the network does.
+// The viewing log, and how each attempt to process it goes. Both follow from the script and the
+// seed alone, so they don't depend on what the network does.
 import random
 import ./blocks { Attempt, ReaderId }
+import ./script { Script }
 
 pub type Percent = F64 where 0.0 <= it <= 100.0, "has to be from 0 to 100"
 
@@ -15,7 +16,12 @@ pub fn Stream.rng(self, seed: Int) -> random.Rng { random.stream(seed, Int(self)
 
 const straggler_slowdown = 5
 
-pub data Workload { seed: Int, stragglers: Percent = 0.0, task_failures: PercentBelow100 = 0.0 }
+pub data Workload {
+  seed: Int,
+  stragglers: Percent = 0.0,
+  task_failures: PercentBelow100 = 0.0,
+  script: Frozen<Script> = Frozen.of(Script()),
+}
 
 pub data Fate {
   duration: Duration,
@@ -23,13 +29,29 @@ pub data Fate {
 }
 
 // The minutes of the reader's title in the producer's part of the log. Viewers keep watching, so
-// each attempt finds more than the one before, and counting the wrong one shows in the total.
+// each unscripted attempt finds more than the one before, and counting the wrong one shows in the
+// total.
 pub fn Workload.minutes(self, attempt: Attempt, reader: ReaderId) -> Size {
+  claim if @script.minutes.has(attempt) { result == @script.minutes[attempt][reader] }
+
+  if @script.minutes.get(attempt) is some(scripted) { return scripted[reader] }
+
   var rng = @rng_for(:log, attempt.producer, reader)
   rng.between(1, 600) + attempt.number * rng.between(1, 30)
 }
 
 pub fn Workload.fate(self, attempt: Attempt, readers: Size) -> Fate {
+  claim if @script.durations.has(attempt) { result.duration == @script.durations[attempt] }
+  claim if @script.deaths.has(attempt) { result.dies_after == @script.deaths[attempt] }
+
+  drawn = @draw_fate(attempt, readers)
+  Fate {
+    duration: @script.durations.get(attempt) else drawn.duration,
+    dies_after: @script.deaths.get(attempt) else drawn.dies_after,
+  }
+}
+
+fn Workload.draw_fate(self, attempt: Attempt, readers: Size) -> Fate {
   var rng = @rng_for(:attempts, attempt.producer, attempt.number)
   usual = Duration.from_ms(rng.between(1_000, 3_000))
   Fate {
@@ -63,4 +85,22 @@ test "attempts straggle and die about as often as they're asked to" {
   deaths = fates.filter_map(fate => fate.dies_after)
   expect 1_850 < deaths.size < 2_150
   expect deaths.min() == 0 and deaths.max() == 9
+}
+
+test "a script settles just what it says, and leaves the rest to the seed" (seed: Int) {
+  counted = Attempt { producer: 3, number: 0 }
+  timed = Attempt { producer: 3, number: 1 }
+  doomed = Attempt { producer: 4, number: 1 }
+  var script = Script()
+  script.add(:minutes(counted, [40, 0]))
+  script.add(:takes(timed, 7ms))
+  script.add(:dies(doomed, 1))
+  plain = Workload { seed, stragglers: 50.0, task_failures: 50.0 }
+  scripted = Workload { ..plain, script: Frozen.of(script) }
+
+  expect scripted.minutes(counted, 0) == 40 and scripted.minutes(counted, 1) == 0
+  expect scripted.minutes(timed, 1) == plain.minutes(timed, 1)
+  expect scripted.fate(counted, 2) == plain.fate(counted, 2)
+  expect scripted.fate(timed, 2) == Fate { ..plain.fate(timed, 2), duration: 7ms }
+  expect scripted.fate(doomed, 2) == Fate { ..plain.fate(doomed, 2), dies_after: 1 }
 }

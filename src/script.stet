@@ -1,0 +1,45 @@
+// What a script settles about a job. Everything else follows from the seed and the fault rates.
+import ./blocks { Attempt }
+
+pub const max_minutes = 1_000_000_000
+
+pub type Minutes = Int where 0 <= it <= max_minutes
+
+pub type Instruction =
+  | minutes(Attempt, List<Minutes>)  // one for each reader
+  | takes(Attempt, Duration)
+  | dies(Attempt, after: Size)
+
+pub table Clash   | message: Str {
+  second_minutes  | "that attempt already has its minutes"
+  second_duration | "that attempt already has a time that it takes"
+  second_death    | "that attempt already dies"
+}
+
+pub type Script {
+  pub readonly minutes: Map<Attempt, List<Minutes>> = Map(),
+  pub readonly durations: Map<Attempt, Duration> = Map(),
+  pub readonly deaths: Map<Attempt, Size> = Map(),  // how many blocks each pushes first
+}
+
+pub fn Script.new() -> Script { Script {} }
+
+// Fails if the instruction clashes with an earlier one.
+pub fn Script.add(edit self, instruction: Instruction) {
+  match instruction {
+    :minutes(attempt, minutes) => settle(edit @minutes, attempt, minutes, :second_minutes)
+    :takes(attempt, duration) => settle(edit @durations, attempt, duration, :second_duration)
+    :dies(attempt, after) => settle(edit @deaths, attempt, after, :second_death)
+  }
+}
+
+fn settle<K: Key + Copy + Owned, V: Owned>(
+  edit settled: Map<K, V>,
+  key: K,
+  take value: V,
+  clash: Clash,
+) {
+  if settled.has(key) { fail clash }
+
+  settled[key] = value
+}
