@@ -1,0 +1,67 @@
+const small_job = Job {
+  producers: 4,
+  readers: 3,
+  workers: 1,
+  mergers: 2,
+  chunk_size: 2,
+  seal_wait: 1s,
+}
+
+const retry = Attempt { producer: 3, number: 1 }
+
+fn instruction_in(line: Str) -> Instruction { parse_instruction(line.words().list(), small_job) }
+
+// Returns none if the script is accepted.
+fn complaint(text: Str) -> Text? {
+  _ = parse(text, small_job) catch e { return "{e.number}: {e.problem}" }
+  none
+}
+
+test instruction_in {
+  "minutes 3.1 40 0 1000000000" => :minutes(retry, [40, 0, 1_000_000_000])
+  "takes 3.1 1m2.5s"            => :takes(retry, 62_500ms)
+  "takes 03.01 0"               => :takes(retry, 0s)
+  "takes 0.5000000000 2d"       => :takes(Attempt { producer: 0, number: 5_000_000_000 }, 48h)
+  "dies 3.1 after 0"            => :dies(retry, 0)
+  "dies 3.1 after 3"            => :dies(retry, 3)
+}
+
+test complaint {
+  ""                           => none
+  "explode 1"                  => "1: there's no instruction called 'explode'"
+  "Takes 3.1 1s"               => "1: there's no instruction called 'Takes'"
+  "minutes"                    => "1: expected the form 'minutes 3.1 40 0 7'"
+  "minutes 3.1 40 0"           => "1: expected minutes for 3 readers, not 2"
+  "minutes 3.1 40 0 7 7"       => "1: expected minutes for 3 readers, not 4"
+  "minutes 3.1 0 0 1000000001" => "1: '1000000001' isn't a whole number from 0 to 1000000000"
+  "minutes 3.1 0 -1 0"         => "1: '-1' isn't a whole number from 0 to 1000000000"
+  "minutes 3.1 1.0 0 0"        => "1: '1.0' isn't a whole number from 0 to 1000000000"
+  "takes 3.1 1s 2s"            => "1: expected the form 'takes 3.1 TIME'"
+  "takes 3 1s"                 => "1: '3' isn't an attempt, such as 3.1"
+  "takes 4.0 1s"               => "1: the job has no producer '4'"
+  "takes 3.1.0 1s"             => "1: '1.0' isn't a whole number from 0 to 72057594037927936"
+  "takes 3.1 5"                => "1: '5' isn't a length of time, such as 250ms, 30s or 1h30m"
+  "dies 3.1 before 1"          => "1: expected the form 'dies 3.1 after N'"
+  "dies 3.1 after 4"           => "1: '4' isn't a whole number from 0 to 3"
+}
+
+test "a time that --seal-wait refuses is refused" {
+  time = each("-1s", "1500ns", "30m1h", "320255974h", "--help")
+  expect parse("takes 3.1 {time}", small_job) fails BadLine { number: 1, .. }
+}
+
+test "spaces, tabs, comments, blank lines and CR LF change nothing" {
+  expect parse("# why\r\n\n \t\n\ttakes \t3.1  2s# dies\r\ndies 3.1 after 1 # # 2", small_job)
+    == parse("dies 3.1 after 1\ntakes 3.1 2s\n", small_job)
+}
+
+test "the first bad line is the one that's named, counting every line" {
+  expect complaint("# a\n\ntakes 3.1 1s\ntakes 3.01 1s\nexplode")
+    == "4: that attempt already has a time that it takes"
+  expect complaint("takes 3.1 1s\r\n\r\nexplode\r\ntakes 3.1 1s")
+    == "3: there's no instruction called 'explode'"
+}
+
+test "no word makes the parser panic" (word: Text) {
+  _ = complaint(each("{word}", "takes {word} 1s", "takes 3.1 {word}", "dies 3.{word} after {word}"))
+}
