@@ -3,33 +3,36 @@
 // Simulates one job twice, with mergers and without, and reports its totals and what merging saved.
 import cli
 import io
+import system
 import ./blocks { ChunkSize }
 import ./crashes { Crashes, Rate }
 import ./job { Count, Job }
 import ./network { NetworkFaults }
 import ./report
+import ./script_parser { BadLine }
 import ./simulation { OutOfTime, Outcome, Scenario }
 import ./tracing
 import ./workload { Percent, PercentBelow100, Workload }
 
 // Simulates a job that totals viewing minutes, whose blocks are merged before readers pick them up.
 data Options {
-  seed: Int = 1,                         // decides the viewing log and every fault
-  producers: Count = 2000,               // tasks that each make a block for every reader
-  readers: Count = 100,                  // tasks that each total one title
-  workers: Count = 20,                   // nodes that run the producers
-  mergers: Size = 10,                    // nodes that merge pushed blocks
-  chunk_size: ChunkSize = 32,            // blocks in a merged chunk
-  seal_wait: Duration = 1s,              // time for late pushes, after the last producer
-  loss: PercentBelow100 = 0.5,           // messages that are lost
-  duplicates: Percent = 1.0,             // messages that arrive twice
-  late: Percent = 1.0,                   // messages that are held up, for up to 5s
-  stragglers: Percent = 1.0,             // attempts that take five times as long
-  task_failures: PercentBelow100 = 0.5,  // attempts that die while they push
-  crash_rate: Rate = 20.0,               // crashes of each merger, per hour of uptime
-  downtime: Duration = 3s,               // how long a crashed merger is down
-  by_reader: Bool,                       // list each reader's total
-  trace: Bool,                           // print each message and crash in the run with mergers
+  seed: Int = 1,                    // decides the viewing log and every fault
+  producers: Count = 2000,          // tasks that each make a block for every reader
+  readers: Count = 100,             // tasks that each total one title
+  workers: Count = 20,              // nodes that run the producers
+  mergers: Size = 10,               // nodes that merge pushed blocks
+  chunk_size: ChunkSize = 32,       // blocks in a merged chunk
+  seal_wait: Duration = 1s,         // time for late pushes, after the last producer
+  loss: PercentBelow100?,           // messages that are lost (0.5 by default)
+  duplicates: Percent?,             // messages that arrive twice (1 by default)
+  late: Percent?,                   // messages that are held up, for up to 5s (1 by default)
+  stragglers: Percent?,             // attempts that take five times as long (1 by default)
+  task_failures: PercentBelow100?,  // attempts that die while they push (0.5 by default)
+  crash_rate: Rate?,                // crashes of each merger, per hour of uptime (20 by default)
+  downtime: Duration = 3s,          // how long a crashed merger is down
+  script: cli.File?,                // an incident to replay, with the six fault rates 0 by default
+  by_reader: Bool,                  // list each reader's total
+  trace: Bool,                      // print each message and crash in the run with mergers
 }
 
 Options is cli.Cli {
@@ -37,21 +40,51 @@ Options is cli.Cli {
   duplicates as "--duplicates PERCENT",
   late as "--late PERCENT",
   stragglers as "--stragglers PERCENT",
-  task_failures as "--task-failures PERCENT"
+  task_failures as "--task-failures PERCENT",
+  script as "--script FILE"
 }
 
+data Rates {
+  loss: PercentBelow100 = 0.0,
+  duplicates: Percent = 0.0,
+  late: Percent = 0.0,
+  stragglers: Percent = 0.0,
+  task_failures: PercentBelow100 = 0.0,
+  crash_rate: Rate = 0.0,
+}
+
+// The comments in Options repeat these, for --help.
+const usual_rates = Rates {
+  loss: 0.5,
+  duplicates: 1.0,
+  late: 1.0,
+  stragglers: 1.0,
+  task_failures: 0.5,
+  crash_rate: 20.0,
+}
+
+fn Options.default_rates(self) -> Rates {
+  if @script is none { usual_rates } else { Rates {} }
+}
+
+// The script is left empty, for `load_scenario` to fill in.
 fn Options.scenario(self) -> Scenario {
   // No option is capped, rounded or replaced on its way.
   claim result.job is Job { producers, readers, workers, mergers, chunk_size, seal_wait }
     and (producers, readers, workers, mergers) == (@producers, @readers, @workers, @mergers)
     and (chunk_size, seal_wait) == (@chunk_size, @seal_wait)
   claim result.workload is Workload { seed, stragglers, task_failures, script: _ }
-    and (seed, stragglers, task_failures) == (@seed, @stragglers, @task_failures)
+    and seed == @seed
+    and stragglers == (@stragglers else @default_rates().stragglers)
+    and task_failures == (@task_failures else @default_rates().task_failures)
   claim result.faults is NetworkFaults { loss, duplicates, late }
-    and (loss, duplicates, late) == (@loss, @duplicates, @late)
+    and loss == (@loss else @default_rates().loss)
+    and duplicates == (@duplicates else @default_rates().duplicates)
+    and late == (@late else @default_rates().late)
   claim result.crashes is Crashes { per_hour, downtime }
-    and (per_hour, downtime) == (@crash_rate, @downtime)
+    and (per_hour, downtime) == (@crash_rate else @default_rates().crash_rate, @downtime)
 
+  defaults = @default_rates()
   Scenario {
     job: Job {
       producers: @producers,
@@ -61,10 +94,29 @@ fn Options.scenario(self) -> Scenario {
       chunk_size: @chunk_size,
       seal_wait: @seal_wait,
     },
-    workload: Workload { seed: @seed, stragglers: @stragglers, task_failures: @task_failures },
-    faults: NetworkFaults { loss: @loss, duplicates: @duplicates, late: @late },
-    crashes: Crashes { per_hour: @crash_rate, downtime: @downtime },
+    workload: Workload {
+      seed: @seed,
+      stragglers: @stragglers else defaults.stragglers,
+      task_failures: @task_failures else defaults.task_failures,
+    },
+    faults: NetworkFaults {
+      loss: @loss else defaults.loss,
+      duplicates: @duplicates else defaults.duplicates,
+      late: @late else defaults.late,
+    },
+    crashes: Crashes { per_hour: @crash_rate else defaults.crash_rate, downtime: @downtime },
   }
+}
+
+fn load_scenario(options: Options) -> Scenario {
+  var scenario = options.scenario()
+  if options.script is some(file) {
+    // Bytes that aren't UTF-8 are harmless in a comment, and make any other word malformed.
+    text = io.read(file.path()).utf8_lossy()
+    scenario.workload.script = Frozen.of(script_parser.parse(text, scenario.job))
+  }
+
+  scenario
 }
 
 // Adds up the accepted attempts straight from the log, with no help from any node.
@@ -97,7 +149,17 @@ claim before report.summary(merged, unmerged) {
 
 fn main() -> u8 {
   options = cli.read<Options>("premerge") catch e { return cli.report(e) }
-  compare_runs(options) catch OutOfTime(_) {
+  scenario = load_scenario(options) catch e {
+    return match e {
+      io.Error(reason) => io.report(2, "premerge: can't read the script: {reason}")
+      BadLine(line) => io.report(
+        2,
+        "premerge: line {line.number} of the script: {system.unquoted_line(line.problem)}",
+      )
+    }
+  }
+
+  compare_runs(options, scenario) catch OutOfTime(_) {
     return io.report(
       1,
       "premerge: the job outlasts the simulated clock, which ends at about 36,000 years",
@@ -107,8 +169,7 @@ fn main() -> u8 {
   0
 }
 
-fn compare_runs(options: Options) {
-  scenario = options.scenario()
+fn compare_runs(options: Options, scenario: Scenario) {
   merged = simulation.run(scenario, (now, event) => {
     if options.trace and tracing.line(now, event) is some(line) { Console.print(line) }
   })

@@ -1,5 +1,6 @@
 // These tests run the real main on a simulated machine.
-import server/scenarios { CommandResult, run_command }
+import system { FakeEnv }
+import server/scenarios { CommandResult, run_command, write_file }
 
 const small_job = "--producers 12 --readers 2 --chunk-size 4"
 const no_faults = "--loss 0 --duplicates 0 --late 0 --stragglers 0 --task-failures 0 --crash-rate 0"
@@ -99,7 +100,8 @@ const every_option = "--seed 7 --producers 11 --readers 12 --workers 13 --merger
   + " --crash-rate 22 --downtime 23h"
 
 fn scenario_for(line: Str) -> Scenario {
-  cli.parse<Options>("premerge", line.words().list()).scenario()
+  arguments = line.words().map(word => "{word}")
+  with Env = FakeEnv { arguments, trusts_arguments: true } { cli.given<Options>().scenario() }
 }
 
 test "each option sets its own part of the scenario" {
@@ -196,4 +198,56 @@ test "the check against the log notices a wrong total or attempt, and one that's
   }
 
   expect not matches_log(outcome, scenario)
+}
+
+// Runs the command with a script that holds `text`.
+fn replay(options: Str, text: [u8]) -> CommandResult {
+  write_file("incident.txt", text)
+  run_command("{options} --script incident.txt")
+}
+
+test "with a script, a fault rate is 0 unless it's given" with scenarios {
+  with_tool(() => {
+    expect replay("--producers 300", "") == run_command("--producers 300 {no_faults}")
+    expect replay(every_option, "") == run_command(every_option)
+  })
+}
+
+test "each rate has its own default, with a script and without" {
+  expect scenario_for("--script incident.txt") == scenario_for(no_faults)
+  expect scenario_for("--script incident.txt --late 3") == scenario_for("{no_faults} --late 3")
+  expect scenario_for("--late 0").faults == NetworkFaults { loss: 0.5, duplicates: 1.0, late: 0.0 }
+}
+
+test "both runs follow a script's minutes, times and deaths" with scenarios {
+  text = """
+    minutes 0.0 9000 900
+    dies 0.0 after 2
+    minutes 0.1 1000000000 7
+    takes 0.1 4s
+    """
+  with_tool(() => {
+    lines = replay("--producers 1 --readers 2", text).stdout.lines()
+    expect lines.has("Attempts  1 accepted, 1 superseded")
+    expect lines.has("Job time              9.04 s        9.04 s")
+    expect lines.has("Viewing minutes: 1,000,000,007")
+  })
+}
+
+test "a bad line is refused before anything is printed" with scenarios {
+  with_tool(() => {
+    expect replay("{small_job} --trace", concat(["# caf", [0xe9], "\n\ndies 12.0 after 1\n"]))
+      == CommandResult {
+        exit_code: 2,
+        stderr: "premerge: line 3 of the script: the job has no producer '12'\n",
+      }
+  })
+}
+
+test "a script that can't be read is refused" with scenarios {
+  with_tool(() => {
+    refusal = run_command("--trace --script {each("missing.txt", ".")}")
+    expect refusal.exit_code == 2 and refusal.stdout == ""
+    expect refusal.stderr.starts_with("premerge: can't read the script: ")
+  })
 }
