@@ -251,3 +251,36 @@ test "a script that can't be read is refused" with scenarios {
     expect refusal.stderr.starts_with("premerge: can't read the script: ")
   })
 }
+
+test "scripted pushes are traced and counted like any others" with scenarios {
+  text = """
+    takes 0.0 1s
+    lose 0.0 to 0
+    delay 0.0 to 1 by 500ms
+    repeat 0.0 to 2 after 250ms
+    """
+  with_tool(() => {
+    lines = replay("--producers 1 --readers 3 --trace", text).stdout.lines()
+    expect lines.filter(line => line.contains("push")) == [
+      "   1.0019  worker 0 > merger 0: push 0.0 to file 0 (lost)",
+      "   1.0045  worker 0 > merger 2: push 0.0 to file 2",
+      "   1.2545  worker 0 > merger 2: push 0.0 to file 2",
+      "   1.5035  worker 0 > merger 1: push 0.0 to file 1",
+    ]
+    expect lines.any(line => line.ends_with(" sent, 1 lost, 1 duplicated, 1 late"))
+  })
+}
+
+test "lines about attempts and pushes that never happen do nothing" with scenarios {
+  idle = """
+    minutes 1.9 5 5
+    takes 1.9 0s
+    dies 1.9 after 0
+    lose 1.9 to 0
+    delay 0.0 to 1 by 1s
+    """
+  options = "{small_job} --loss 10 --late 10 --mergers {each(0, 2)} --trace"
+  with_tool(() => {
+    expect replay(options, "dies 0.0 after 1\n{idle}") == replay(options, "dies 0.0 after 1")
+  })
+}

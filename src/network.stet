@@ -1,6 +1,7 @@
 // The simulated network, which may lose, repeat or hold up any message.
 import random
 import ./protocol { Node }
+import ./script { PushFault }
 import ./workload { Percent, PercentBelow100, Stream }
 
 const longest_holdup = 5s
@@ -35,6 +36,35 @@ pub fn Network.transmit(edit self, sender: Node, recipient: Node) -> List<Durati
   }
 
   delays
+}
+
+// Like `transmit`, for a push whose fault a script gives. None of the rates applies to it.
+pub fn Network.transmit_scripted(
+  edit self,
+  sender: Node,
+  recipient: Node,
+  fault: PushFault,
+) -> List<Duration> {
+  var healthy = Network { faults: NetworkFaults {}, rng: @rng }
+  usual = healthy.transmit(sender, recipient)[0]
+
+  // Its random faults are drawn and dropped, so that the messages after it keep theirs.
+  var unscripted = Network { faults: @faults, rng: @rng }
+  _ = unscripted.transmit(sender, recipient)
+  @rng = unscripted.rng
+
+  @traffic.sent += 1
+  match fault {
+    :lose => []
+    :delay(extra) => {
+      @traffic.late += 1
+      [usual + extra]
+    }
+    :repeat(extra) => {
+      @traffic.duplicated += 1
+      [usual, usual + extra]
+    }
+  }
 }
 
 // `transmit` doesn't count losses, since a copy can still be lost as it arrives.
@@ -72,4 +102,24 @@ test "faults happen about as often as they're asked to" {
   expect 3_800 < network.traffic.duplicated < 4_200
   expect delays.sum(copies => copies.count(delay => delay > 3ms)) == network.traffic.late
   expect 1_050 < delays.sum(copies => copies.count(delay => delay > 3ms)) < 1_350
+}
+
+test "a scripted push has just its own fault, and disturbs no other message" (seed: Int) {
+  usual = Network(seed, NetworkFaults {}).transmit(:worker(0), :merger(0))[0]
+  cases: List<(PushFault, List<Duration>, Traffic)> = [
+    (:lose, [], Traffic { sent: 1 }),
+    (:delay(1h), [usual + 1h], Traffic { sent: 1, late: 1 }),
+    (:repeat(1h), [usual, usual + 1h], Traffic { sent: 1, duplicated: 1 }),
+  ]
+  for (fault, delays, traffic) in cases {
+    faults = NetworkFaults { loss: 40.0, duplicates: 50.0, late: 50.0 }
+    var scripted = Network(seed, faults), plain = Network(seed, faults)
+    expect scripted.transmit_scripted(:worker(0), :merger(0), fault) == delays
+    expect scripted.traffic == traffic
+
+    _ = plain.transmit(:worker(0), :merger(0))
+    for _ in 0..4 {
+      expect scripted.transmit(:worker(0), :merger(0)) == plain.transmit(:worker(0), :merger(0))
+    }
+  }
 }

@@ -1,25 +1,30 @@
 // What a script settles about a job. Everything else follows from the seed and the fault rates.
-import ./blocks { Attempt }
+import ./blocks { Attempt, ReaderId }
 
 pub const max_minutes = 1_000_000_000
 
 pub type Minutes = Int where 0 <= it <= max_minutes
 
+pub type PushFault = lose | delay(by: Duration) | repeat(after: Duration)
+
 pub type Instruction =
   | minutes(Attempt, List<Minutes>)  // one for each reader
   | takes(Attempt, Duration)
   | dies(Attempt, after: Size)
+  | push(Attempt, ReaderId, PushFault)
 
-pub table Clash   | message: Str {
-  second_minutes  | "that attempt already has its minutes"
-  second_duration | "that attempt already has a time that it takes"
-  second_death    | "that attempt already dies"
+pub table Clash     | message: Str {
+  second_minutes    | "that attempt already has its minutes"
+  second_duration   | "that attempt already has a time that it takes"
+  second_death      | "that attempt already dies"
+  second_push_fault | "that push already has an instruction"
 }
 
 pub type Script {
   pub readonly minutes: Map<Attempt, List<Minutes>> = Map(),
   pub readonly durations: Map<Attempt, Duration> = Map(),
   pub readonly deaths: Map<Attempt, Size> = Map(),  // how many blocks each pushes first
+  pub readonly pushes: Map<(Attempt, ReaderId), PushFault> = Map(),
 }
 
 pub fn Script.new() -> Script { Script {} }
@@ -30,6 +35,8 @@ pub fn Script.add(edit self, instruction: Instruction) {
     :minutes(attempt, minutes) => settle(edit @minutes, attempt, minutes, :second_minutes)
     :takes(attempt, duration) => settle(edit @durations, attempt, duration, :second_duration)
     :dies(attempt, after) => settle(edit @deaths, attempt, after, :second_death)
+    :push(attempt, reader, fault) =>
+      settle(edit @pushes, (attempt, reader), fault, :second_push_fault)
   }
 }
 

@@ -14,3 +14,13 @@ test "an attempt can have one instruction of each kind, and a second is refused 
   expect script.add(:dies(second, 0)) fails :second_death
   expect script.durations[first] == 2s and script.deaths[second] == 1
 }
+
+test "a push can have only one instruction, of any kind" {
+  faults: List<PushFault> = [:lose, :delay(1s), :repeat(1s)]
+  var script = Script()
+  script.add(:push(first, 0, faults[each(0..3)]))
+  fault = faults[each(0..3)]
+  script.add(:push(first, 1, fault))
+  script.add(:push(second, 0, fault))
+  expect script.add(:push(first, 0, fault)) fails :second_push_fault
+}

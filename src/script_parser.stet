@@ -2,7 +2,7 @@
 import cli
 import ./blocks { Attempt }
 import ./job { Job }
-import ./script { Clash, Instruction, Minutes, Script, max_minutes }
+import ./script { Clash, Instruction, Minutes, PushFault, Script, max_minutes }
 
 // The first line that's wrong, counting every line from 1.
 pub data BadLine { number: Int, problem: Text }
@@ -13,6 +13,9 @@ table Keyword | form: Str {
   minutes     | "minutes 3.1 40 0 7"
   takes       | "takes 3.1 TIME"
   dies        | "dies 3.1 after N"
+  lose        | "lose 3.1 to R"
+  delay       | "delay 3.1 to R by TIME"
+  repeat      | "repeat 3.1 to R after TIME"
 }
 
 const separators = ascii_set(" \t")
@@ -45,8 +48,17 @@ fn parse_instruction(words: [Str], job: Job) -> Instruction {
     ["takes", attempt, time] => :takes(parse_attempt(attempt, job), parse_time(time))
     ["dies", attempt, "after", pushes] =>
       :dies(parse_attempt(attempt, job), parse_number(pushes, job.readers))
+    ["lose", attempt, "to", reader] => parse_push(attempt, reader, :lose, job)
+    ["delay", attempt, "to", reader, "by", time] =>
+      parse_push(attempt, reader, :delay(parse_time(time)), job)
+    ["repeat", attempt, "to", reader, "after", time] =>
+      parse_push(attempt, reader, :repeat(parse_time(time)), job)
     else => fail Mistake { problem: "expected the form '{keyword.form}'" }
   }
+}
+
+fn parse_push(attempt: Str, reader: Str, fault: PushFault, job: Job) -> Instruction {
+  :push(parse_attempt(attempt, job), parse_id(reader, "reader", job.readers), fault)
 }
 
 fn parse_attempt(word: Str, job: Job) -> Attempt {

@@ -24,6 +24,9 @@ test instruction_in {
   "takes 0.5000000000 2d"       => :takes(Attempt { producer: 0, number: 5_000_000_000 }, 48h)
   "dies 3.1 after 0"            => :dies(retry, 0)
   "dies 3.1 after 3"            => :dies(retry, 3)
+  "lose 3.1 to 2"               => :push(retry, 2, :lose)
+  "delay 3.1 to 0 by 1h"        => :push(retry, 0, :delay(1h))
+  "repeat 3.1 to 1 after 200ms" => :push(retry, 1, :repeat(200ms))
 }
 
 test complaint {
@@ -43,6 +46,10 @@ test complaint {
   "takes 3.1 5"                => "1: '5' isn't a length of time, such as 250ms, 30s or 1h30m"
   "dies 3.1 before 1"          => "1: expected the form 'dies 3.1 after N'"
   "dies 3.1 after 4"           => "1: '4' isn't a whole number from 0 to 3"
+  "lose 3.1 to 3"              => "1: the job has no reader '3'"
+  "lose 3.1 to 0 by 1s"        => "1: expected the form 'lose 3.1 to R'"
+  "delay 3.1 to 0 after 1s"    => "1: expected the form 'delay 3.1 to R by TIME'"
+  "repeat 3.1 to 0 by 1s"      => "1: expected the form 'repeat 3.1 to R after TIME'"
 }
 
 test "a time that --seal-wait refuses is refused" {

@@ -9,6 +9,7 @@ import ./merger { Merger, PushCounts }
 import ./network { Network, NetworkFaults, Traffic }
 import ./protocol { Action, Message, Node, Outbox }
 import ./reader { PickupCounts, Reader }
+import ./script { Script }
 import ./worker { Worker }
 import ./workload { Stream, Workload }
 
@@ -58,6 +59,7 @@ type Cluster {
   workers: List<Worker>,
   mergers: List<Merger>,
   readers: List<Reader>,
+  script: Frozen<Script>,
   network: Network,
   crashes: Crashes,
   crash_rng: random.Rng,
@@ -91,6 +93,7 @@ fn Cluster.new(scenario: Scenario) -> Cluster {
     workers: List.filled_by(job.workers, id => Worker(id, job, scenario.workload)),
     mergers: List.filled_by(job.mergers, id => Merger(id, job)),
     readers: List.filled_by(job.readers, id => Reader(id, job)),
+    script: scenario.workload.script,
     network: Network(scenario.workload.seed, scenario.faults),
     crashes: scenario.crashes,
     crash_rng: Stream.crashes.rng(scenario.workload.seed),
@@ -161,7 +164,13 @@ fn Cluster.perform(edit self, node: Node, take action: Action) {
 }
 
 fn Cluster.send(edit self, sender: Node, message: Message) {
-  delays = @network.transmit(sender, message.recipient())
+  delays = if message is :to_merger(_, :push(block))
+      and @script.pushes.get((block.attempt, block.reader)) is some(fault) {
+    @network.transmit_scripted(sender, message.recipient(), fault)
+  } else {
+    @network.transmit(sender, message.recipient())
+  }
+
   if delays.is_empty() { @schedule(0s, :loss(sender, message)) }
   for delay in delays { @schedule(delay, :arrival(sender, message)) }
 }
