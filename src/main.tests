@@ -284,3 +284,52 @@ test "lines about attempts and pushes that never happen do nothing" with scenari
     expect replay(options, "dies 0.0 after 1\n{idle}") == replay(options, "dies 0.0 after 1")
   })
 }
+
+test "a merger has just its scripted crashes, in time order, and the others keep theirs"
+    with scenarios {
+  text = """
+    crash 1 at 2s for 0s
+    crash 1 at 1000h for 1s
+    crash 1 at 0s for 1500ms
+    """
+  with_tool(() => {
+    lines =
+      replay("{small_job} --mergers 2 --crash-rate 1e9 --downtime 24h --trace", text).stdout.lines()
+    expect lines
+        .filter(line => line.ends_with(" crashes") or line.ends_with(" restarts"))
+        .first_items(5)
+      == [
+        "   0.0000  merger 1 crashes",
+        "   0.0010  merger 0 crashes",
+        "   1.5000  merger 1 restarts",
+        "   2.0000  merger 1 crashes",
+        "   2.0000  merger 1 restarts",
+      ]
+    expect lines.has("Mergers   3 crashes")
+  })
+}
+
+test "the ticket's bad scripts are refused at their first bad line" with scenarios {
+  touching = """
+    # The third crash ends just as the first begins.
+    crash 0 at 5s for 1s
+    crash 1 at 5s for 1s
+    crash 0 at 2s for 3s
+    explode 1
+    """
+  with_tool(() => {
+    expect replay("--producers 3 --readers 2 --mergers 2 --trace", touching) == CommandResult {
+      exit_code: 2,
+      stderr: "premerge: line 4 of the script: this crash overlaps or touches another of that merger\n",
+    }
+
+    expect replay(
+      "--producers 3 --readers 2 --trace",
+      "dies 2.0 after 2\n\nlose 2.0 to 2\nminutes 0.0 5\n",
+    )
+      == CommandResult {
+        exit_code: 2,
+        stderr: "premerge: line 3 of the script: the job has no reader '2'\n",
+      }
+  })
+}

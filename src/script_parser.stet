@@ -16,6 +16,7 @@ table Keyword | form: Str {
   lose        | "lose 3.1 to R"
   delay       | "delay 3.1 to R by TIME"
   repeat      | "repeat 3.1 to R after TIME"
+  crash       | "crash M at TIME for TIME"
 }
 
 const separators = ascii_set(" \t")
@@ -53,6 +54,8 @@ fn parse_instruction(words: [Str], job: Job) -> Instruction {
       parse_push(attempt, reader, :delay(parse_time(time)), job)
     ["repeat", attempt, "to", reader, "after", time] =>
       parse_push(attempt, reader, :repeat(parse_time(time)), job)
+    ["crash", merger, "at", start, "for", downtime] =>
+      :crash(parse_id(merger, "merger", job.mergers), parse_time(start), parse_time(downtime))
     else => fail Mistake { problem: "expected the form '{keyword.form}'" }
   }
 }

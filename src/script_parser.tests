@@ -27,6 +27,7 @@ test instruction_in {
   "lose 3.1 to 2"               => :push(retry, 2, :lose)
   "delay 3.1 to 0 by 1h"        => :push(retry, 0, :delay(1h))
   "repeat 3.1 to 1 after 200ms" => :push(retry, 1, :repeat(200ms))
+  "crash 1 at 2s for 1h"        => :crash(1, 2s, 1h)
 }
 
 test complaint {
@@ -50,6 +51,8 @@ test complaint {
   "lose 3.1 to 0 by 1s"        => "1: expected the form 'lose 3.1 to R'"
   "delay 3.1 to 0 after 1s"    => "1: expected the form 'delay 3.1 to R by TIME'"
   "repeat 3.1 to 0 by 1s"      => "1: expected the form 'repeat 3.1 to R after TIME'"
+  "crash 2 at 1s for 1s"       => "1: the job has no merger '2'"
+  "crash 1 at 1s"              => "1: expected the form 'crash M at TIME for TIME'"
 }
 
 test "a time that --seal-wait refuses is refused" {

@@ -75,7 +75,7 @@ type Cluster {
 // Runs until the coordinator has every total. `watch` sees each event, with its time.
 pub fn run<E>(scenario: Scenario, watch: fn(Duration, Event) fails E) -> Outcome {
   var cluster = Cluster(scenario)
-  for merger in 0..scenario.job.mergers { cluster.schedule_crash(merger) }
+  for merger in 0..scenario.job.mergers { cluster.schedule_outages(merger) }
   cluster.deliver(:to_coordinator(:begin))
   loop {
     if cluster.coordinator.totals() is some(totals) { return cluster.outcome(totals) }
@@ -129,12 +129,22 @@ fn Cluster.handle(edit self, event: Event) {
       @mergers[merger].crash()
       @drives.get_or_insert(:merger(merger), Drive()).crash()
       @mergers_down.add(merger)
-      @schedule(@crashes.downtime, :restart(merger))
+      if not @script.outages.has(merger) { @schedule(@crashes.downtime, :restart(merger)) }
     }
     :restart(merger) => {
       _ = @mergers_down.swap_remove(merger)
-      @schedule_crash(merger)
+      if not @script.outages.has(merger) { @schedule_crash(merger) }
     }
+  }
+}
+
+// At the job's start, schedules all of a merger's scripted crashes, or else its first random one.
+fn Cluster.schedule_outages(edit self, merger: Size) {
+  script = copy @script
+  outages = script.outages.get(merger) else return @schedule_crash(merger)
+  for (start, end) in outages.pairs() {
+    @schedule(start, :crash(merger))
+    @schedule(end, :restart(merger))
   }
 }
 
