@@ -1,6 +1,7 @@
 // These tests watch a whole job's messages from outside, and check each rule in NOTES.md.
 import ./blocks { Attempt, Manifest, ReaderId }
 import ./merged_file { Phase }
+import ./script { Instruction, Minutes }
 
 const small_job = Job {
   producers: 20,
@@ -84,17 +85,24 @@ fn Witness.check_pickup(self, job: Job, reader: ReaderId, pickup: PickupCounts) 
 }
 
 // What an onlooker has seen of the mergers' crashes.
-type Outages { downtime: Duration, down_since: Map<Size, Duration> = Map(), count: Int = 0 }
+type Outages { scenario: Scenario, down_since: Map<Size, Duration> = Map(), count: Int = 0 }
+
+fn Outages.restart_time(self, merger: Size, crashed: Duration) -> Duration {
+  scripted =
+    @scenario.workload.script.outages.get(merger) else return crashed + @scenario.crashes.downtime
+  scripted.get(crashed) else panic("a merger has only its scripted crashes")
+}
 
 fn Outages.see(edit self, now: Duration, event: Event) {
-  for _, since in @down_since { expect since <= now <= since + @downtime }
+  for merger, since in @down_since { expect since <= now <= @restart_time(merger, since) }
   match event {
     :crash(merger) => {
       expect not @down_since.has(merger)
       @down_since[merger] = now
       @count += 1
     }
-    :restart(merger) => expect @down_since.swap_remove(merger) == now - @downtime
+    :restart(merger) =>
+      expect @down_since.swap_remove(merger) is some(since) and now == @restart_time(merger, since)
     :arrival(_, :to_merger(merger, _)) => expect not @down_since.has(merger)
     else => {}
   }
@@ -123,7 +131,7 @@ fn Census.check(self, outcome: Outcome) {
 }
 
 fn run_checked(scenario: Scenario) -> Outcome {
-  var witness = Witness {}, outages = Outages { downtime: scenario.crashes.downtime }
+  var witness = Witness {}, outages = Outages { scenario }
   var census = Census {}
   outcome = run(scenario, (now, event) => {
     witness.see(event)
@@ -361,4 +369,74 @@ test "every rule holds under any mix of faults, and a seed repeats its run" (
 ) {
   scenario = scenario_of(seed, shape, trouble)
   expect run_checked(scenario) == run(scenario, (_, _) => {})
+}
+
+// Scripted times are near each other and the job's own, so that they often race or tie.
+table Span  | duration: Duration {
+  instant   | 0s
+  tiny      | 5ms
+  second    | 1s
+  just_over | 1_010ms
+  medium    | 3s
+  long      | 6s
+  endless   | 1000h
+}
+
+// Its numbers are wrapped to fit the job.
+data Line { kind: LineKind, who: FewOrNone, is_retry: Bool, target: FewOrNone, span: Span }
+
+type LineKind = minutes(Minutes) | takes | dies | lose | delay | repeat | crash(start: Span)
+
+fn Line.instruction(self, job: Job) -> Instruction? {
+  attempt = Attempt { producer: @who % job.producers, number: if @is_retry { 1 } else { 0 } }
+  reader = @target % job.readers
+  match @kind {
+    :minutes(most) =>
+      :minutes(attempt, List.filled_by(job.readers, index => Minutes(most / (index + 1))))
+    :takes => :takes(attempt, @span.duration)
+    :dies => :dies(attempt, @target % (job.readers + 1))
+    :lose => :push(attempt, reader, :lose)
+    :delay => :push(attempt, reader, :delay(@span.duration))
+    :repeat => :push(attempt, reader, :repeat(@span.duration))
+    :crash(start) => :crash(try job.merger_of(reader), start.duration + 1s * @who, @span.duration)
+  }
+}
+
+// Adds the lines that don't clash to the scenario's script, and returns them.
+fn Scenario.follow(edit self, lines: [Line]) -> List<Instruction> {
+  var script = Script(), followed = List<Instruction>()
+  for instruction in lines.filter_map(line => line.instruction(@job)) {
+    script.add(instruction) catch _ { continue }
+    followed.push(instruction)
+  }
+
+  @workload.script = Frozen.of(script)
+  followed
+}
+
+fn minutes_by(instructions: [Instruction], seed: Int, attempt: Attempt, reader: ReaderId) -> Int {
+  for instruction in instructions {
+    if instruction is :minutes(given, minutes) and given == attempt { return minutes[reader] }
+  }
+
+  Workload { seed }.minutes(attempt, reader)
+}
+
+test "every rule holds under any script, and the totals are the accepted attempts' minutes" (
+  seed: Int,
+  shape: Shape,
+  trouble: Trouble,
+  lines: List<Line>,
+) {
+  var scenario = scenario_of(seed, shape, trouble)
+  instructions = scenario.follow(lines)
+  outcome = run_checked(scenario)
+  accepted = List.filled_by(shape.producers, producer => outcome.accepted.attempt_of(producer))
+  for reader, total in outcome.totals {
+    expect total == accepted.sum(attempt => minutes_by(instructions, seed, attempt, reader))
+  }
+
+  for instruction in instructions {
+    if instruction is :dies(attempt, _) { expect not accepted.has(attempt) }
+  }
 }
