@@ -1,6 +1,6 @@
 // Runs a job's nodes on a simulated clock, carrying out their actions on the network and disks.
 import random
-import ./blocks { Accepted }
+import ./blocks { Accepted, ReaderId }
 import ./coordinator { Coordinator }
 import ./crashes { Crashes }
 import ./disk { DiskUsage, Drive, Operation }
@@ -41,7 +41,9 @@ pub data Outcome {
 
 pub type Event =
   | arrival(sender: Node, Message)
-  | loss(sender: Node, Message)  // The network lost it, or its merger is down.
+  | loss(sender: Node, Message)  // The network lost it.
+  | miss(sender: Node, Message)  // It found its merger down, and so is lost too.
+  | sealing(ReaderId)  // The event just before this one made the reader's file begin to seal.
   | timer(Message)
   | disk_done(Node, crashes_before: Int)
   | crash(merger: Size)
@@ -64,6 +66,7 @@ type Cluster {
   crashes: Crashes,
   crash_rng: random.Rng,
   mergers_down: Set<Size> = Set(),
+  begun_seal: ReaderId? = none,  // set until the watcher has been told
   drives: Map<Node, Drive> = Map(),
   now: Duration = 0s,
   agenda: Heap<Scheduled> = Heap(),
@@ -83,6 +86,7 @@ pub fn run<E>(scenario: Scenario, watch: fn(Duration, Event) fails E) -> Outcome
     event = cluster.advance()
     watch(cluster.now, event)
     cluster.handle(event)
+    if cluster.begun_seal.take() is some(reader) { watch(cluster.now, :sealing(reader)) }
   }
 }
 
@@ -112,7 +116,7 @@ fn Cluster.advance(edit self) -> Event {
 
   @now = next.due
   if next.event is :arrival(sender, :to_merger(id, body)) and @mergers_down.has(id) {
-    return :loss(sender, :to_merger(id, body))
+    return :miss(sender, :to_merger(id, body))
   }
 
   next.event
@@ -121,7 +125,8 @@ fn Cluster.advance(edit self) -> Event {
 fn Cluster.handle(edit self, event: Event) {
   match event {
     :arrival(_, message) | :timer(message) => @deliver(message)
-    :loss(_, _) => @network.count_loss()
+    :loss(_, _) | :miss(_, _) => @network.count_loss()
+    :sealing(_) => panic("that's only for the watcher, and is never scheduled")
     :disk_done(node, crashes_before) => if @drives[node].crashes == crashes_before {
       @finish_disk_operation(node)
     }
@@ -168,7 +173,10 @@ fn Cluster.perform(edit self, node: Node, take action: Action) {
   match take action {
     :send(message) => @send(node, message)
     :set_timer(delay, message) => @schedule(delay, :timer(message))
-    :write(blocks, done) => @use_disk(node, :write(blocks, done))
+    :write(blocks, done) => {
+      if done is :to_merger(_, :seal_stored(reader)) { @begun_seal = reader }
+      @use_disk(node, :write(blocks, done))
+    }
     :read(read, reply) => @use_disk(node, :read(read, reply))
   }
 }

@@ -32,7 +32,7 @@ fn Witness.see(edit self, event: Event) {
     @out_of_tries.add(reader)
   }
 
-  if event is :arrival(_, message) | :loss(_, message) { @check(message) }
+  if event is :arrival(_, message) | :loss(_, message) | :miss(_, message) { @check(message) }
 }
 
 fn Witness.is_accepted(self, attempt: Attempt) -> Bool {
@@ -104,6 +104,7 @@ fn Outages.see(edit self, now: Duration, event: Event) {
     :restart(merger) =>
       expect @down_since.swap_remove(merger) is some(since) and now == @restart_time(merger, since)
     :arrival(_, :to_merger(merger, _)) => expect not @down_since.has(merger)
+    :miss(_, message) => expect message is :to_merger(merger, _) and @down_since.has(merger)
     else => {}
   }
 }
@@ -112,7 +113,7 @@ fn Outages.see(edit self, now: Duration, event: Event) {
 type Census { losses: Int = 0, pushes_received: Int = 0, announced: Set<ReaderId> = Set() }
 
 fn Census.see(edit self, event: Event) {
-  if event is :loss(_, _) { @losses += 1 }
+  if event is :loss(_, _) | :miss(_, _) { @losses += 1 }
   if event is :arrival(_, :to_merger(_, :push(_))) { @pushes_received += 1 }
   if event is :arrival(_, message) | :loss(_, message)
       and message is :to_coordinator(:sealed(reader, _)) {
@@ -298,6 +299,25 @@ test "the end of a write from before a crash doesn't finish a later one" {
     cluster.handle(event)
     expect cluster.mergers[0].files[0].phase == phase
   }
+}
+
+test "a watcher sees a file begin to seal when it fills, and again when it's asked after a crash" {
+  var script = Script()
+  script.add(:takes(Attempt { producer: 0, number: 0 }, 1s))
+  script.add(:crash(0, 1_007ms, 0s))
+  scenario = Scenario {
+    job: Job { ..small_job, producers: 1, readers: 1 },
+    workload: Workload { seed: 1, script: Frozen.of(script) },
+    faults: NetworkFaults { duplicates: 100.0 },
+  }
+
+  var previous: Event? = none, triggers = List<Message>()
+  _ = run(scenario, (_, event) => {
+    if event is :sealing(0) and previous is some(:arrival(_, message)) { triggers.push(message) }
+    previous = event
+  })
+
+  expect triggers is [:to_merger(0, :push(_)), :to_merger(0, :seal(0))]
 }
 
 type Few = Int where 1 <= it <= 4

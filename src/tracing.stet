@@ -7,10 +7,11 @@ import ./simulation { Event }
 pub fn line(now: Duration, event: Event) -> Text? {
   description = match event {
     :arrival(sender, message) => try describe_delivery(sender, message)
-    :loss(sender, message) => "{try describe_delivery(sender, message)} (lost)"
+    :loss(sender, message) | :miss(sender, message) =>
+      "{try describe_delivery(sender, message)} (lost)"
     :crash(merger) => "merger {merger} crashes"
     :restart(merger) => "merger {merger} restarts"
-    :timer(_) | :disk_done(_, _) => return none
+    :timer(_) | :disk_done(_, _) | :sealing(_) => return none
   }
 
   "{now.float_seconds().to_fixed(4).pad_start(9)}  {description}"
