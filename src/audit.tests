@@ -1,0 +1,76 @@
+import ./blocks { Block }
+import ./protocol { Message }
+
+fn attempt(producer: Size, number: Size = 0) -> Attempt { Attempt { producer, number } }
+
+fn block(producer: Size, number: Size = 0) -> Block {
+  Block { attempt: attempt(producer, number), reader: 0, minutes: 5 }
+}
+
+fn push(producer: Size, number: Size = 0) -> Message {
+  :to_merger(0, :push(block(producer, number)))
+}
+
+fn to_reader(take message: ToReader) -> Event { :arrival(:coordinator, :to_reader(0, message)) }
+
+fn start(take numbers: List<Size>, take chunks: List<List<Attempt>>) -> Event {
+  to_reader(:start(Frozen.of(Accepted { numbers }), Frozen.of(Manifest { chunks })))
+}
+
+// The column of each block that reader 0 consumes, in the table's order.
+fn columns_after(events: [Event]) -> List<Column> {
+  var audit = Audit(1)
+  for event in events { audit.see(event) }
+  Column.all.flat_map(column => List.filled(audit.counts(0)[Int(column)], column))
+}
+
+// For a job with one producer, whose attempt 0 is accepted but isn't in the file.
+fn cause_after(take events: List<Event>) -> List<Column> {
+  columns_after(events + [start([0], []), to_reader(:original(block(0)))])
+}
+
+test "a push that isn't listed was lost, was late for the last seal, or else met a crash" {
+  arrival: Event = :arrival(:worker(0), push(0))
+  miss: Event = :miss(:worker(0), push(0))
+  expect cause_after([:loss(:worker(0), push(0)), :sealing(0)]) == [:lost]
+  expect cause_after([:sealing(0)]) == [:late]
+  for reached in [arrival, miss] {
+    expect cause_after([:sealing(0), reached]) == [:late]
+    expect cause_after([reached, :sealing(0), reached]) == [:crash]
+    expect cause_after([:sealing(0), reached, :sealing(0)]) == [:crash]
+  }
+}
+
+test "what became of another attempt's push doesn't count" {
+  expect cause_after([:loss(:worker(1), push(0, 1)), :sealing(0)]) == [:late]
+  expect cause_after([:arrival(:worker(1), push(0, 1)), :sealing(0)]) == [:late]
+}
+
+test "what the list says comes before what became of the push" {
+  expect columns_after([
+    :loss(:worker(0), push(0, 1)),
+    start([1, 0, 0], [[attempt(0), attempt(1)], [attempt(2)]]),
+    to_reader(:original(block(0, 1))),
+    to_reader(:original(block(1))),
+    to_reader(:original(block(2))),
+  ]) == [:displaced, :bypassed, :gave_up]
+}
+
+test "a block counts once, for whichever of its chunk and its original comes first" {
+  expect columns_after([
+    start([0, 0], [[attempt(0), attempt(1)]]),
+    :loss(:merger(0), :to_reader(0, :chunk(0, [block(0), block(1)]))),
+    to_reader(:original(block(0))),
+    to_reader(:original(block(0))),
+    to_reader(:chunk(0, [block(0), block(1)])),
+    to_reader(:original(block(1))),
+  ]) == [:merged, :gave_up]
+}
+
+test "a list that comes with a repeated start is too late" {
+  expect columns_after([
+    to_reader(:start(Frozen.of(Accepted { numbers: [0] }), none)),
+    start([0], [[attempt(0)]]),
+    to_reader(:original(block(0))),
+  ]) == [:no_list]
+}
