@@ -4,6 +4,7 @@
 import cli
 import io
 import system
+import ./audit { Audit }
 import ./blocks { ChunkSize }
 import ./crashes { Crashes, Rate }
 import ./job { Count, Job }
@@ -31,6 +32,7 @@ data Options {
   crash_rate: Rate?,                // crashes of each merger, per hour of uptime (20 by default)
   downtime: Duration = 3s,          // how long a crashed merger is down
   script: cli.File?,                // an incident to replay, with the six fault rates 0 by default
+  audit: Bool,                      // account for every block, in place of the report
   by_reader: Bool,                  // list each reader's total
   trace: Bool,                      // print each message and crash in the run with mergers
 }
@@ -143,6 +145,8 @@ fn check_totals(outcome: Outcome, scenario: Scenario) {
 // Nothing is reported about a run until its totals have matched the log.
 claim before report.by_reader(outcome) { matches_log(outcome, _) returned true }
 
+claim before report.audit_table(outcome, _) { matches_log(outcome, _) returned true }
+
 claim before report.summary(merged, unmerged) {
   matches_log(merged, _) returned true and matches_log(unmerged, _) returned true
 }
@@ -170,12 +174,20 @@ fn main() -> u8 {
 }
 
 fn compare_runs(options: Options, scenario: Scenario) {
+  var audit: Audit? = if options.audit { Audit(scenario.job.readers) } else { none }
   merged = simulation.run(scenario, (now, event) => {
+    if edit audit is some(watching) { watching.see(event) }
     if options.trace and tracing.line(now, event) is some(line) { Console.print(line) }
   })
 
   if options.trace { Console.print("") }
   check_totals(merged, scenario)
+
+  if audit is some(finished) {
+    if options.by_reader { Console.print(report.by_reader(merged)) }
+    Console.print(report.audit_table(merged, finished))
+    return
+  }
 
   unmerged =
     simulation.run(Scenario { ..scenario, job: Job { ..scenario.job, mergers: 0 } }, (_, _) => {})

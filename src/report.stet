@@ -1,5 +1,6 @@
 // What the command prints about a job.
 import unicode
+import ./audit { Audit, Column }
 import ./simulation { Outcome }
 
 // `unmerged` is the same scenario, run with no mergers.
@@ -29,6 +30,24 @@ pub fn by_reader(outcome: Outcome) -> Text {
   }
 
   unicode.format_table(rows, [:right, :right, :right, :right, :right])
+}
+
+// A table with commas between its cells, and no line break at its end.
+pub fn audit_table(outcome: Outcome, audit: Audit) -> Text {
+  var lines: List<Text> = ["reader,minutes,{Column.all.map(column => column.name).join(",")}"]
+  var sums = List.filled<Size>(Column.all.size, 0)
+  for reader, minutes in outcome.totals {
+    counts = audit.counts(reader)
+    lines.push(audit_row("{reader}", minutes, counts))
+    for at, count in counts { sums[at] += count }
+  }
+
+  lines.push(audit_row("all", outcome.totals.sum(), sums))
+  lines.join("\n")
+}
+
+fn audit_row(name: Str, minutes: Int, counts: [Size]) -> Text {
+  "{name},{minutes},{counts.map(count => "{count}").join(",")}"
 }
 
 fn history(outcome: Outcome) -> Text {
