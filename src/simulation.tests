@@ -1,5 +1,6 @@
 // These tests watch a whole job's messages from outside, and check each rule in NOTES.md.
-import ./blocks { Attempt, Manifest, ReaderId }
+import ./audit { Audit, Column }
+import ./blocks { Attempt, Block, Manifest, ReaderId }
 import ./merged_file { Phase }
 import ./script { Instruction, Minutes }
 
@@ -459,4 +460,121 @@ test "every rule holds under any script, and the totals are the accepted attempt
   for instruction in instructions {
     if instruction is :dies(attempt, _) { expect not accepted.has(attempt) }
   }
+}
+
+// A slow model of the audit. It keeps every event, and looks inside the nodes to see when a file
+// begins to seal and what a reader consumes, where the audit goes by what a watcher is told.
+type Transcript {
+  events: List<Event> = [],
+  last_seal: Map<ReaderId, Size> = Map(),  // the position of the event that began it
+  originals: List<Block> = [],             // those that were consumed
+  pickups: List<PickupCounts> = [],
+}
+
+fn Cluster.is_open(self, reader: ReaderId) -> Bool {
+  @mergers.all(merger => not merger.files.has(reader) or merger.files[reader].phase == :open)
+}
+
+fn transcribe(scenario: Scenario) -> Transcript {
+  var cluster = Cluster(scenario), transcript = Transcript {}
+  for merger in 0..scenario.job.mergers { cluster.schedule_outages(merger) }
+  cluster.deliver(:to_coordinator(:begin))
+  while cluster.coordinator.totals() is none {
+    were_open = List.filled_by(scenario.job.readers, reader => cluster.is_open(reader))
+    before = cluster.readers.map(reader => reader.counts().blocks_from_originals)
+    event = cluster.advance()
+    cluster.handle(event)
+    for reader, was_open in were_open {
+      if was_open and not cluster.is_open(reader) {
+        transcript.last_seal[reader] = transcript.events.size
+      }
+    }
+
+    if event is :arrival(_, :to_reader(reader, :original(block)))
+        and cluster.readers[reader].counts().blocks_from_originals > before[reader] {
+      transcript.originals.push(block)
+    }
+
+    transcript.events.push(event)
+  }
+
+  transcript.pickups = cluster.readers.map(reader => reader.counts())
+  transcript
+}
+
+fn Transcript.cause(self, block: Block) -> Column {
+  start =
+    @events.first_where(event => event is :arrival(_, :to_reader(to, _)) and to == block.reader)
+  some(:arrival(_, :to_reader(_, :start(accepted, announced)))) =
+    start else panic("a reader's first message is its start")
+  manifest = announced else return :no_list
+
+  listed = manifest.chunks.flat_map(chunk => chunk)
+  if listed.any(other => other.producer == block.attempt.producer and other != block.attempt) {
+    return :displaced
+  }
+
+  if manifest.chunks.first_where(chunk => chunk.has(block.attempt)) is some(chunk) {
+    is_spoiled = chunk.any(other => other.number != accepted.numbers[other.producer])
+    return if is_spoiled { :bypassed } else { :gave_up }
+  }
+
+  if @events.any(event => event is :loss(_, :to_merger(_, :push(lost))) and lost == block) {
+    return :lost
+  }
+
+  had_reached = @events[..=@last_seal[block.reader]].any(
+    event => event is :arrival(_, message) | :miss(_, message)
+      and message is :to_merger(_, :push(pushed))
+      and pushed == block
+  )
+  if had_reached { :crash } else { :late }
+}
+
+// Returns the columns that have any blocks.
+fn check_audit(scenario: Scenario) -> List<Column> {
+  var audit = Audit(scenario.job.readers), used = List<Column>()
+  expect run(scenario, (_, event) => audit.see(event)) == run(scenario, (_, _) => {})
+
+  transcript = transcribe(scenario)
+  for reader, pickup in transcript.pickups {
+    columns = List.filled(pickup.blocks_from_chunks, Column.merged)
+      + transcript.originals
+        .filter(block => block.reader == reader)
+        .map(block => transcript.cause(block))
+    expect audit.counts(reader) == Column.all.map(column => columns.count(other => other == column))
+    expect audit.counts(reader).sum() == scenario.job.producers
+    for column in columns { used.push_unique(column) }
+  }
+
+  used
+}
+
+test "the audit agrees with a slow model, under any script and any faults" (
+  seed: Int,
+  shape: Shape,
+  trouble: Trouble,
+  lines: List<Line>,
+) {
+  var scenario = scenario_of(seed, shape, trouble)
+  _ = scenario.follow(lines)
+  _ = check_audit(scenario)
+}
+
+test "the audit agrees with the model on busy jobs, which use every column" {
+  var used = Set<Column>()
+  for seed in 0..30 {
+    used.extend(check_audit(Scenario {
+      job: Job { ..small_job, readers: 16, chunk_size: 3, seal_wait: 0s },
+      workload: Workload { seed, task_failures: 5.0 },
+      faults: NetworkFaults { loss: 5.0, duplicates: 20.0, late: 20.0 },
+      crashes: if seed % 2 == 0 {
+        Crashes { per_hour: 60_000.0, downtime: 10ms }
+      } else {
+        Crashes { per_hour: 1_200.0, downtime: 6s }
+      },
+    }))
+  }
+
+  expect used == Set.of(Column.all)
 }
