@@ -29,6 +29,7 @@ type Account {
   counts: List<Size>,    // in the order of Column
 }
   claim @counts.size == Column.all.size
+  claim not @causes.has(:merged)
 
   // Every consumed block is in exactly one column.
   claim @counts.sum() == @tally.consumed.size
@@ -70,10 +71,16 @@ pub fn Audit.counts(self, reader: ReaderId) -> [Size] {
 }
 
 fn Account.new(reader: ReaderId, accepted: Frozen<Accepted>, take causes: List<Column>) -> Account {
+  proved require not causes.has(:merged)
+
   Account { tally: Tally(reader, accepted), causes, counts: List.filled(Column.all.size, 0) }
 }
 
 fn Account.receive(edit self, message: ToReader) {
+  // Blocks count as merged just if they're consumed from a chunk.
+  claim @counts[Int(Column.merged)] - (old @counts)[Int(Column.merged)]
+    == if message is :chunk(_, _) { @tally.consumed.size - (old @tally).consumed.size } else { 0 }
+
   match message {
     :chunk(_, blocks) => @counts[Int(Column.merged)] += @tally.offer_all(blocks)
     :original(block) => if @tally.offer(block) {
@@ -85,6 +92,8 @@ fn Account.receive(edit self, message: ToReader) {
 
 // For each producer, the first cause that fits if its block is consumed as an original.
 fn causes(accepted: Accepted, announced: Frozen<Manifest>?, history: History) -> List<Column> {
+  claim not result.has(:merged)
+
   producers = accepted.numbers.size
   manifest = announced else return List.filled(producers, Column.no_list)
 

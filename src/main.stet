@@ -111,6 +111,15 @@ fn Options.scenario(self) -> Scenario {
 }
 
 fn load_scenario(options: Options) -> Scenario {
+  // Only the script is added.
+  spec given = options.scenario()
+  claim if succeeds {
+    identical(result, Scenario {
+      ..given,
+      workload: Workload { ..given.workload, script: result.workload.script },
+    })
+  }
+
   var scenario = options.scenario()
   if options.script is some(file) {
     // Bytes that aren't UTF-8 are harmless in a comment, and make any other word malformed.

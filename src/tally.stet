@@ -12,6 +12,7 @@ pub type Tally {
 }
   claim @is_counted.size == @accepted.numbers.size
   claim @missing == @is_counted.count(is_counted => not is_counted)
+  claim @consumed.size + @missing == @is_counted.size
   claim @minutes == @consumed.sum(block => block.minutes)
 
   // Only this reader's blocks from accepted attempts are consumed.
