@@ -43,3 +43,21 @@ END
 # If the mergers all die at once, the job finishes on the originals.
 "$PROGRAM" --crash-rate 1e9 --downtime 24h > dead
 expect_line dead 'Blocks +0 from chunks, 200,000 from originals'
+
+# The default job's audit has its report's minutes and blocks. README.md shows this row.
+"$PROGRAM" --audit > audit
+expect_line audit 'all,60271617,173283,0,651,20083,0,991,2,4990'
+
+# A script gives 200,000 blocks the most minutes, and loses every push from half of the producers.
+# Its 100,000 crashes are in reverse order, and come after the job's end.
+awk 'BEGIN {
+  for (producer = 0; producer < 2000; producer++) {
+    printf "minutes %d.0", producer
+    for (reader = 0; reader < 100; reader++) printf " 1000000000"
+    print ""
+    for (reader = 0; reader < 100 && producer % 2; reader++) print "lose " producer ".0 to " reader
+  }
+  for (hour = 100000; hour > 0; hour--) print "crash 0 at " hour "h for 1m"
+}' > incident
+"$PROGRAM" --script incident --audit > scripted
+expect_line scripted 'all,200000000000000,100000,0,0,0,0,100000,0,0'
