@@ -39,6 +39,52 @@ The same options always give the same run. `--help` lists the sizes and fault ra
 The last one prints every message of a small job in which a chunk is bypassed. There, `3.1` is
 producer 3's attempt 1. Ten million blocks take about 40 seconds and 1.4 GB.
 
+## Replaying an incident
+
+`--script FILE` gives a job your own minutes and faults, one instruction to a line, in any order:
+
+    minutes 0.0 10 1      # one number for each reader
+    takes 0.0 1s          # how long it runs before it pushes
+    dies 1.0 after 1      # it pushes for the first reader, and never reports
+    lose 2.0 to 0         # the network loses the push for reader 0
+    delay 3.0 to 1 by 1h
+    repeat 0.0 to 0 after 200ms
+    crash 1 at 5s for 1s  # counted from the job's start
+
+With a script, the six fault rates default to 0, and whatever no line settles follows from the seed
+and the rates. A merger that has a scripted crash has no others. A line about an attempt or a push
+that never happens does nothing. The run without mergers follows `minutes`, `takes` and `dies` too.
+
+The command exits with 2 and names the first line that's malformed, is out of range for the job, or
+clashes with an earlier one. A clash is a second `minutes`, `takes` or `dies` for an attempt, a second
+instruction for a push, or crashes of a merger that overlap or touch.
+
+## Accounting for every block
+
+`--audit` prints a table in place of the report, with a script or without. For the script above,
+`tmp/main --producers 4 --readers 2 --chunk-size 2 --script incident.txt --audit` prints:
+
+    reader,minutes,merged,no_list,displaced,bypassed,gave_up,lost,late,crash
+    0,120,2,0,1,0,0,1,0,0
+    1,1149,3,0,0,0,0,0,1,0
+    all,1269,5,0,1,0,0,1,1,0
+
+`merged` counts the blocks that a reader consumed from chunks. Each one that it consumed as an
+original is under the first of these that fits:
+
+| Column | Cause |
+|-|-|
+| `no_list` | The reader started without a list of contents, as with `--mergers 0`. |
+| `displaced` | The list has another attempt of that producer. |
+| `bypassed` | The block is listed in a bypassed chunk. |
+| `gave_up` | It's listed in a usable chunk. |
+| `lost` | The network lost its push. Finding the merger down isn't this. |
+| `late` | No copy had reached the merger, up or down, when the file last began to seal. |
+| `crash` | Any other, such as one that a crash erased. |
+
+The default job's last row is `all,60271617,173283,0,651,20083,0,991,2,4990`, so most of its
+originals were in bypassed chunks. An audit takes about half as much memory again as a report.
+
 ## The nodes
 
 | Node | Its rules | What it does |
@@ -49,7 +95,8 @@ producer 3's attempt 1. Ten million blocks take about 40 seconds and 1.4 GB.
 | Reader | src/reader.stet | Plans its fetches from the file's list of contents, and uses originals if its merger goes silent. |
 
 src/protocol.stet has their messages, and src/simulation.stet runs them on a simulated clock, network
-and disks. NOTES.md has the timings and the smaller rules.
+and disks. src/script.stet holds a script, and src/audit.stet watches a run's events, which it can't
+change. NOTES.md has the timings and the smaller rules.
 
 ## What's proved, and what's tested
 
@@ -80,16 +127,26 @@ Proved of the parts together, in src/planning.stet and src/exactly_once.stet:
   other block. In any order and with any repeats, they complete a tally, whose total is the sum of
   the originals. That takes as given that an accepted attempt pushed the same block that it kept.
 
-Proved of the command: the options become the scenario unchanged, and no report is made from a run
-that hasn't passed the check below. `--trace` prints as the job runs, so it comes before the check.
+Proved of a script, once it has been read: the log has the minutes that it gives an attempt, and the
+attempt is dealt the time and the death that it gives. That a worker then keeps to those two is only
+tested.
+
+Proved of the audit: it keeps a tally of its own for each reader, and a row's eight counts add up to
+the blocks in that tally. `merged` has just those from chunks. A row is made only from a complete
+tally, which is checked on every call, and then adds up to the number of accepted attempts.
+
+Proved of the command: the options that are given become the scenario unchanged, and no report or
+audit is made from a run that hasn't passed the check below. `--trace` prints as the job runs, so it
+comes before the check.
 
 Checked on every run: every reader has a total, which equals a direct sum of the accepted attempts
-from the viewing log. The program panics if not. The check itself is only tested.
+from the viewing log, with any scripted minutes. The program panics if not. The check itself is only
+tested.
 
 Checked at every event: the simulated clock hasn't reached its end, where delays would take no time.
 
 The proofs stop at each node's outbox, and none is about a whole running job. So these are only
-tested, on whole jobs with generated sizes and faults, on fixed jobs, or on each part alone:
+tested, on whole jobs with generated sizes, faults and scripts, on fixed jobs, or on each part alone:
 - that the simulation hands each message to the right node unaltered, and that no node panics;
 - that a write has finished when the disk says so, and so before a seal is announced;
 - when seals are requested, how long timers run, when readers get their turns, and that jobs finish,
@@ -97,4 +154,8 @@ tested, on whole jobs with generated sizes and faults, on fixed jobs, or on each
 - that a merger does write each full chunk, and seal a file that's complete or that it's asked to;
 - which worker and merger each task uses, and how the log and the faults follow from the seed;
 - the simulated network, disks and crashes;
-- that the command reads its options and runs that scenario, its trace, and the report's numbers.
+- how a script is read or refused, and that its pushes and crashes happen as it says;
+- that the audit's tally consumes what the reader's does, and which cause each original is under,
+  both against a slow model, and that a run is the same with the audit as without;
+- that the command reads its options, fills in their defaults and runs that scenario, its trace, and
+  the numbers that the report and the audit print.
