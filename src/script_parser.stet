@@ -41,6 +41,8 @@ pub fn parse(text: Str, job: Job) -> Script {
 }
 
 fn parse_instruction(words: [Str], job: Job) -> Instruction {
+  require not words.is_empty()
+
   keyword = Keyword.from_name(words[0])
     else fail Mistake { problem: "there's no instruction called '{words[0]}'" }
   match words {
