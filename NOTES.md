@@ -1,11 +1,15 @@
 # Notes
 
 ## Open questions
-None. The owner has settled the earlier five, which are now the first lines under "Other rules".
+- Should `--sweep` reach a file that's already sealed? A file with a block from every producer seals
+  itself, often before the last attempt is accepted. Sweeping it then would break rule 3, so it's
+  left as it is, and its spoiled chunks are bypassed. That's common when no push is lost, as with a
+  script or `--loss 0`. To sweep such files, their seals would have to wait for the last producer,
+  which changes what a crash erases and which pushes are taken.
 
 ## Rules that must always hold
 1. Nothing counts twice and nothing is left out: a reader's total is the sum of exactly one block
-   from each producer's accepted attempt, under any script.
+   from each producer's accepted attempt, under any script, and with `--sweep` or without.
 2. A producer has one accepted attempt, which is never replaced, so all readers count the same one.
 3. A sealed file never changes, whatever arrives later, and even if its merger crashes.
 4. A sealed file's list of contents is exact.
@@ -14,6 +18,7 @@ None. The owner has settled the earlier five, which are now the first lines unde
 7. The audit has every consumed block in exactly one column, so each reader's eight counts add up to
    the number of producers.
 8. Asking for the audit never changes what happens in a run.
+9. A sweep never takes out a block of an accepted attempt.
 
 ## Other rules
 - Two attempts of one producer may differ. Unless a script says otherwise they always do, since a
@@ -66,3 +71,11 @@ None. The owner has settled the earlier five, which are now the first lines unde
 - The audit goes by the first start that reached a reader, even if a later one had a list of contents.
   A block counts as `merged` if its chunk came before its original, even after the reader gave up.
 - With `--audit`, the run without mergers isn't made.
+- With `--sweep`, a file is swept at the moment when its seal reaches the disk, if its merger has heard
+  which attempts are accepted. So its pushes, its writes and any crash before then go as without it.
+- The coordinator tells every merger the accepted attempts once it has them all, and again in each
+  request for a seal. A crash makes a merger forget them. If it doesn't know them when a file becomes
+  complete, it asks once, and the seal doesn't wait for the answer. So a complete file also stays
+  unswept if those messages are lost or late. A file that's sealed on request is always swept.
+- The sweep's own messages are traced and counted, and meet the same fault rates. They have their own
+  random stream, so `--sweep` accepts the same attempts, and gives the same totals, as a run without.
