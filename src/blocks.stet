@@ -28,4 +28,7 @@ pub fn Accepted.attempt_of(self, producer: ProducerId) -> Attempt {
 pub type ChunkSize = Int where it >= 1
 
 // A sealed file's list of contents: for each chunk, the attempts that its blocks came from.
-pub data Manifest { chunks: List<List<Attempt>> }
+pub data Manifest {
+  chunks: List<List<Attempt>>,
+  swept: List<Attempt> = [],  // those whose blocks were taken out, which only the audit looks at
+}

@@ -1,6 +1,6 @@
 // One reader's blocks, in the order that they reached its merger. The file is written and read in
 // chunks of `chunk_size` blocks, and the last chunk may be shorter.
-import ./blocks { Block, ChunkSize, Manifest, ProducerId }
+import ./blocks { Accepted, Attempt, Block, ChunkSize, Manifest, ProducerId }
 
 // A file is `sealing` from when it stops taking blocks until the disk has all of it. Nothing can be
 // read until it's `sealed`, since a crash before then reopens it and may shorten it.
@@ -13,6 +13,7 @@ pub type MergedFile {
   pub readonly blocks: List<Block> = [],
   pub readonly stored: Size = 0,  // how many of the blocks are on disk
   pub readonly phase: Phase = :open,
+  swept: List<Attempt> = [],
   producers: Set<ProducerId> = Set(),  // kept in memory, to spot repeats
 }
   claim @stored <= @blocks.size
@@ -65,11 +66,23 @@ pub fn MergedFile.begin_sealing(edit self) {
   if @phase == :open { @phase = :sealing }
 }
 
-// Records that the disk has every block, and the list of contents.
-pub fn MergedFile.finish_sealing(edit self) {
+// Records that the disk has every block, and the list of contents. Given the accepted attempts, it
+// sweeps out the others' blocks. No crash can reopen the file from here on, so none has to undo
+// that.
+pub fn MergedFile.finish_sealing(edit self, sweep_for: Frozen<Accepted>? = none) {
   require @phase == :sealing
 
-  claim @blocks == old @blocks and @phase == :sealed
+  claim @phase == :sealed
+  claim @blocks == match sweep_for {
+    some(accepted) => (old @blocks).filter(block => accepted.has(block.attempt))
+    none => old @blocks
+  }
+
+  if sweep_for is some(accepted) {
+    @swept = @blocks.map(block => block.attempt).filter(attempt => not accepted.has(attempt))
+    @blocks.retain(block => accepted.has(block.attempt))
+    @producers = Set.of(@blocks.map(block => block.attempt.producer))
+  }
 
   @stored = @blocks.size
   @phase = :sealed
@@ -117,6 +130,7 @@ pub fn MergedFile.manifest(self) -> Manifest? {
   if @phase != :sealed { return none }
   Manifest {
     chunks: List.filled_by(@chunk_count(), index => @chunk(index).map(block => block.attempt)),
+    swept: @swept,
   }
 }
 

@@ -1,5 +1,3 @@
-import ./blocks { Attempt }
-
 fn attempt(producer: ProducerId, number: Size = 0) -> Attempt { Attempt { producer, number } }
 
 fn block(producer: ProducerId, number: Size = 0) -> Block {
@@ -71,4 +69,31 @@ test "a sealed file survives a crash, and stays closed" {
   file.crash()
   expect file.append(block(0)) == :too_late
   expect file.read_chunk(1) == [block(3)]
+}
+
+fn MergedFile.seal_and_sweep(edit self, take numbers: List<Size>) {
+  @begin_sealing()
+  @finish_sealing(Frozen.of(Accepted { numbers }))
+}
+
+test "the blocks that a sweep leaves keep their order and close up, for good" {
+  var file = file_of([4, 1, 3, 0, 2])
+  file.seal_and_sweep([1, 1, 0, 0, 0])
+  if each(false, true) { file.crash() }
+  expect file.manifest() == Manifest {
+    chunks: [[attempt(4), attempt(3)], [attempt(2)]],
+    swept: [attempt(1), attempt(0)],
+  }
+
+  expect file.read_chunk(0) == [block(4), block(3)]
+  expect file.read_chunk(1) == [block(2)]
+  expect file.read_chunk(2) is none
+  expect file.append(block(1, 1)) == :too_late
+}
+
+test "a sweep takes out a later attempt too, and may leave nothing" {
+  var file = file_of([])
+  _ = file.append(block(0, 1))
+  file.seal_and_sweep([0])
+  expect file.manifest() == Manifest { chunks: [], swept: [attempt(0, 1)] }
 }
