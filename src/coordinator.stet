@@ -1,6 +1,6 @@
 // The coordinator runs the producers, then has each merged file sealed, and starts its reader.
 import ./acceptance { Acceptance }
-import ./blocks { Attempt, Manifest, ReaderId }
+import ./blocks { Accepted, Attempt, Manifest, ReaderId }
 import ./job { Job }
 import ./protocol { Action, Outbox, ToCoordinator, added, merger_tries, retry_interval }
 
@@ -77,14 +77,15 @@ pub fn Coordinator.totals(self) -> List<Size>? {
 }
 
 // A reader is started with the accepted attempts, and with its own file's list of contents if that
-// has arrived.
+// has arrived. A merger is told those same attempts, and only if the job sweeps.
 spec fn Coordinator.may_take(self, action: Action) -> Bool {
   match action {
     :send(:to_reader(reader, :start(accepted, manifest))) =>
       @acceptance.complete == accepted and manifest == @manifests.get(reader)
     :send(:to_worker(worker, :run(attempt) | :acknowledged(attempt))) =>
       worker == @job.worker_of(attempt)
-    :send(:to_merger(merger, :seal(reader))) => @job.merger_of(reader) == merger
+    :send(:to_merger(merger, :seal(reader, sweep_for))) => @job.merger_of(reader) == merger
+      and sweep_for == if @job.sweep { @acceptance.complete } else { none }
     :set_timer(_, :to_coordinator(:attempt_overdue(_) | :seal_due(_, _) | :total_overdue(_))) =>
       true
     else => false
@@ -168,6 +169,11 @@ pub fn Coordinator.receive(edit self, message: ToCoordinator, edit outbox: Outbo
 
 fn Coordinator.task_slots(self) -> Int { @job.workers * tasks_per_worker }
 
+// Returns none unless the job sweeps, and every producer has an accepted attempt.
+fn Coordinator.sweep_for(self) -> Frozen<Accepted>? {
+  if @job.sweep { @acceptance.complete } else { none }
+}
+
 fn Coordinator.start_attempt(edit self, attempt: Attempt, edit outbox: Outbox) {
   @attempts_started += 1
   timeout = attempt_timeout * (attempt.number + 1)
@@ -209,7 +215,7 @@ fn Coordinator.request_seal(edit self, reader: ReaderId, tries: Int, edit outbox
   if @readers[reader] is not :awaiting_seal { return }
 
   if tries < merger_tries and @job.merger_of(reader) is some(merger) {
-    outbox.push(:send(:to_merger(merger, :seal(reader))))
+    outbox.push(:send(:to_merger(merger, :seal(reader, @sweep_for()))))
     outbox.push(:set_timer(retry_interval, :to_coordinator(:seal_due(reader, tries + 1))))
   } else {
     @queue_reader(reader)

@@ -75,7 +75,7 @@ test "after the last producer, a full file's reader starts, and other files wait
   actions = coordinator.answer(:finished(attempt(1)))
   expect actions.has(:send(start(0, [[attempt(0), attempt(1)]])))
   expect actions.has(:set_timer(3s, :to_coordinator(:seal_due(1, 0))))
-  expect coordinator.sends(:seal_due(1, 0)) == [:to_merger(0, :seal(1))]
+  expect coordinator.sends(:seal_due(1, 0)) == [:to_merger(0, :seal(1, none))]
   expect coordinator.sends(:sealed(1, listing([[attempt(1)]]))) == [start(1, [[attempt(1)]])]
   expect coordinator.answer(:sealed(1, listing([[attempt(1)]]))) == []
   expect coordinator.answer(:seal_due(1, 1)) == []
@@ -83,15 +83,17 @@ test "after the last producer, a full file's reader starts, and other files wait
 
 test "a reader whose merger never answers starts without a merged file" {
   var coordinator = with_producers_done(small_job)
-  expect coordinator.sends(:seal_due(0, 4)) == [:to_merger(0, :seal(0))]
+  expect coordinator.sends(:seal_due(0, 4)) == [:to_merger(0, :seal(0, none))]
   expect coordinator.sends(:seal_due(0, 5)) == [start_without_file(0)]
 }
 
 test "a seal is requested five times, a second apart" {
   var coordinator = with_producers_done(small_job)
   tries = each(0..5)
-  expect coordinator.answer(:seal_due(1, tries))
-    == [:send(:to_merger(0, :seal(1))), :set_timer(1s, :to_coordinator(:seal_due(1, tries + 1)))]
+  expect coordinator.answer(:seal_due(1, tries)) == [
+    :send(:to_merger(0, :seal(1, none))),
+    :set_timer(1s, :to_coordinator(:seal_due(1, tries + 1))),
+  ]
 }
 
 test "four readers run for each worker, and the rest take turns, with any list that has arrived" {
@@ -115,4 +117,10 @@ test "a reader is asked until it reports, and a repeated report doesn't end the 
   expect coordinator.totals() is none
   _ = coordinator.answer(:total(0, 12))
   expect coordinator.totals() == [12, 30]
+}
+
+test "if the job sweeps, each request for a seal has the accepted attempts" {
+  var coordinator = with_producers_done(Job { ..small_job, sweep: true })
+  expect coordinator.sends(:seal_due(1, each(0..5)))
+    == [:to_merger(0, :seal(1, Frozen.of(Accepted { numbers: [0, 0] })))]
 }

@@ -10,6 +10,7 @@ pub data Job {
   mergers: Size,  // With none, nothing is pushed.
   chunk_size: ChunkSize,
   seal_wait: Duration,  // how long late pushes get, once every producer has an accepted attempt
+  sweep: Bool = false,  // whether superseded attempts' blocks are taken out of the merged files
 }
 
 // Each new attempt of a producer moves on to the next worker.

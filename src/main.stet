@@ -24,6 +24,7 @@ data Options {
   mergers: Size = 10,               // nodes that merge pushed blocks
   chunk_size: ChunkSize = 32,       // blocks in a merged chunk
   seal_wait: Duration = 1s,         // time for late pushes, after the last producer
+  sweep: Bool,                      // take superseded attempts' blocks out of the merged files
   loss: PercentBelow100?,           // messages that are lost (0.5 by default)
   duplicates: Percent?,             // messages that arrive twice (1 by default)
   late: Percent?,                   // messages that are held up, for up to 5s (1 by default)
@@ -72,9 +73,9 @@ fn Options.default_rates(self) -> Rates {
 // The script is left empty, for `load_scenario` to fill in.
 fn Options.scenario(self) -> Scenario {
   // No option is capped, rounded or replaced on its way.
-  claim result.job is Job { producers, readers, workers, mergers, chunk_size, seal_wait }
+  claim result.job is Job { producers, readers, workers, mergers, chunk_size, seal_wait, sweep }
     and (producers, readers, workers, mergers) == (@producers, @readers, @workers, @mergers)
-    and (chunk_size, seal_wait) == (@chunk_size, @seal_wait)
+    and (chunk_size, seal_wait, sweep) == (@chunk_size, @seal_wait, @sweep)
   claim result.workload is Workload { seed, stragglers, task_failures, script: _ }
     and seed == @seed
     and stragglers == (@stragglers else @default_rates().stragglers)
@@ -95,6 +96,7 @@ fn Options.scenario(self) -> Scenario {
       mergers: @mergers,
       chunk_size: @chunk_size,
       seal_wait: @seal_wait,
+      sweep: @sweep,
     },
     workload: Workload {
       seed: @seed,

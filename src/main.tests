@@ -515,3 +515,52 @@ test "an audit takes the report's place, after the same trace and the same total
     expect run_command("{options} --trace --by-reader --audit").stdout == before + audit
   })
 }
+
+test "--sweep changes nothing else in the scenario" {
+  var expected = scenario_for(every_option)
+  expected.job.sweep = true
+  expect scenario_for("{every_option} --sweep") == expected
+}
+
+const sweep_job = "--producers 4 --readers 1 --chunk-size 3 --sweep"
+
+// 1.0 dies once it has pushed, and 1.1 is accepted at about 6.01 s.
+const dead_attempt = """
+  takes 0.0 1s
+  takes 1.0 1500ms
+  takes 2.0 2s
+  takes 3.0 2500ms
+  takes 1.1 1s
+  dies 1.0 after 1
+
+  """
+
+// The lists of contents and the chunks that a trace shows.
+fn contents_traced(options: Str, text: Str) -> List<Text> {
+  replay("{options} --trace", text).stdout
+    .lines()
+    .filter(line => line.contains(": sealed file") or line.contains(": chunk"))
+    .map(line => "{line.cut_text(": ").1 else panic("it has a colon")}")
+}
+
+test "a trace shows a swept file as its reader gets it" with scenarios {
+  with_tool(() => {
+    expect contents_traced("{sweep_job} --producers 5", "{dead_attempt}lose 4.0 to 0")
+      == ["sealed file 0 [0.0 2.0 3.0]", "chunk 0 [0.0 2.0 3.0]"]
+  })
+}
+
+test "a file that sealed itself before the last attempt was accepted isn't swept" with scenarios {
+  with_tool(() => {
+    expect contents_traced(sweep_job, dead_attempt)
+      == ["sealed file 0 [0.0 1.0 2.0][3.0]", "chunk 1 [3.0]"]
+  })
+}
+
+test "with no mergers, --sweep does nothing" with scenarios {
+  options = "{every_option} --mergers 0 --trace"
+  with_tool(() => {
+    plain = run_command(options)
+    expect plain.exit_code == 0 and run_command("{options} --sweep") == plain
+  })
+}

@@ -1,5 +1,5 @@
 // A merger builds one merged file for each of the readers near it.
-import ./blocks { Block, ReaderId }
+import ./blocks { Accepted, Block, ReaderId }
 import ./job { Job }
 import ./merged_file { MergedFile }
 import ./protocol { Action, Outbox, Read, ToMerger, added }
@@ -18,6 +18,7 @@ pub type Merger {
   job: Job,
   pub readonly files: Map<ReaderId, MergedFile> = Map(),
   pub readonly pushes: PushCounts = PushCounts {},
+  sweep_for: Frozen<Accepted>? = none,  // kept in memory, once the coordinator has sent them
 }
   // A reader's file has only that reader's blocks.
   claim every reader, file in @files {
@@ -68,7 +69,7 @@ pub fn Merger.receive(edit self, message: ToMerger, edit outbox: Outbox) {
       and served == index
   }
 
-  claim if message is :seal(reader) | :seal_stored(reader) and @files[reader].phase == :sealed {
+  claim if message is :seal(reader, _) | :seal_stored(reader) and @files[reader].phase == :sealed {
     added(old outbox, outbox) is [:send(:to_coordinator(:sealed(announced, _)))]
       and announced == reader
   }
@@ -93,7 +94,7 @@ pub fn Merger.receive(edit self, message: ToMerger, edit outbox: Outbox) {
   // A file stops taking blocks only when it's asked to, or is complete.
   claim every reader, file in @files {
     if file.phase != :open and (old self).file_of(reader).phase == :open {
-      message == :seal(reader) or file.blocks.size == @job.producers
+      (message is :seal(asked, _) and asked == reader) or file.blocks.size == @job.producers
     }
   }
 
@@ -108,11 +109,14 @@ pub fn Merger.receive(edit self, message: ToMerger, edit outbox: Outbox) {
 
   match message {
     :push(block) => @merge(block, edit outbox)
-    :seal(reader) => @seal(reader, edit outbox)
+    :seal(reader, sweep_for) => {
+      @sweep_for = sweep_for
+      @seal(reader, edit outbox)
+    }
     :fetch_chunk(reader, index) => @serve(reader, index, edit outbox)
     :chunk_stored(reader, file_size) => @files[reader].mark_stored(file_size)
     :seal_stored(reader) => {
-      @files[reader].finish_sealing()
+      @files[reader].finish_sealing(@sweep_for)
       @announce(reader, edit outbox)
     }
   }
@@ -130,6 +134,7 @@ pub fn Merger.crash(edit self) {
       and (file.phase == :sealed or @files[reader].phase == :open)
   }
 
+  @sweep_for = none
   for _, edit file in @files {
     size_before = file.blocks.size
     file.crash()

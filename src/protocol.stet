@@ -45,7 +45,7 @@ pub type ToWorker =
 
 pub type ToMerger =
   | push(Block)
-  | seal(ReaderId)
+  | seal(ReaderId, sweep_for: Frozen<Accepted>?)  // with none unless the job sweeps
   | fetch_chunk(ReaderId, index: Size)
   | chunk_stored(ReaderId, file_size: Size)  // from the disk
   | seal_stored(ReaderId)                    // from the disk

@@ -290,11 +290,11 @@ test "a message that the network loses is seen as a loss" {
 
 test "the end of a write from before a crash doesn't finish a later one" {
   var cluster = idle_cluster()
-  cluster.deliver(:to_merger(0, :seal(0)))
+  cluster.deliver(:to_merger(0, :seal(0, none)))
   cluster.handle(:crash(0))
   expect cluster.advance() == :restart(0)
   cluster.handle(:restart(0))
-  cluster.deliver(:to_merger(0, :seal(0)))
+  cluster.deliver(:to_merger(0, :seal(0, none)))
   for phase in [Phase.sealing, :sealed] {
     event = cluster.advance()
     cluster.handle(event)
@@ -318,7 +318,7 @@ test "a watcher sees a file begin to seal when it fills, and again when it's ask
     previous = event
   })
 
-  expect triggers is [:to_merger(0, :push(_)), :to_merger(0, :seal(0))]
+  expect triggers is [:to_merger(0, :push(_)), :to_merger(0, :seal(0, none))]
 }
 
 type Few = Int where 1 <= it <= 4

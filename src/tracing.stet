@@ -38,7 +38,7 @@ fn describe(message: Message) -> Text? {
     }
     :to_merger(_, body) => match body {
       :push(block) => "push {label(block.attempt)} to file {block.reader}"
-      :seal(reader) => "seal file {reader}"
+      :seal(reader, _) => "seal file {reader}"
       :fetch_chunk(_, index) => "fetch chunk {index}"
       :chunk_stored(_, _) | :seal_stored(_) => none
     }
@@ -76,8 +76,8 @@ test describe {
 }
 
 test line {
-  1500ms, :loss(:coordinator, :to_merger(1, :seal(3))) => "   1.5000  coordinator > merger 1: seal file 3 (lost)"
-  2s, :crash(0)                                        => "   2.0000  merger 0 crashes"
-  5s, :restart(0)                                      => "   5.0000  merger 0 restarts"
-  5s, :timer(:to_coordinator(:total_overdue(0)))       => none
+  1500ms, :loss(:coordinator, :to_merger(1, :seal(3, none))) => "   1.5000  coordinator > merger 1: seal file 3 (lost)"
+  2s, :crash(0)                                  => "   2.0000  merger 0 crashes"
+  5s, :restart(0)                                => "   5.0000  merger 0 restarts"
+  5s, :timer(:to_coordinator(:total_overdue(0))) => none
 }
