@@ -106,6 +106,8 @@ fn causes(accepted: Accepted, announced: Frozen<Manifest>?, history: History) ->
     }
   }
 
+  for attempt in manifest.swept { columns[attempt.producer] = :displaced }
+
   columns
 }
 

@@ -74,3 +74,13 @@ test "a list that comes with a repeated start is too late" {
     to_reader(:original(block(0))),
   ]) == [:no_list]
 }
+
+test "a block is displaced by an attempt that was swept out, whatever became of its own push" {
+  manifest = Manifest { chunks: [], swept: [attempt(0, 1)] }
+  expect columns_after([
+    each(Event.loss(:worker(0), push(0)), Event.arrival(:worker(0), push(0)), Event.crash(0)),
+    :sealing(0),
+    to_reader(:start(Frozen.of(Accepted { numbers: [0] }), Frozen.of(manifest))),
+    to_reader(:original(block(0))),
+  ]) == [:displaced]
+}

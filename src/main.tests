@@ -564,3 +564,192 @@ test "with no mergers, --sweep does nothing" with scenarios {
     expect plain.exit_code == 0 and run_command("{options} --sweep") == plain
   })
 }
+
+// What --by-reader and --audit print, given the rows of each.
+fn tables(readers: [Str], audit: [Str]) -> CommandResult {
+  stdout = """
+    Reader  Minutes  Blocks from chunks  Originals  Chunks bypassed
+    {readers.join("\n")}
+
+    {audit_header}
+    {audit.join("\n")}
+
+    """
+  CommandResult { stdout }
+}
+
+test "a sweep saves the chunk that a dead attempt would spoil" with scenarios {
+  text = """
+    # Only file 0 gets the dead attempt, between 0.0 and 2.0.
+    minutes 0.0 1 2
+    takes 0.0 1s
+    minutes 1.0 9001 18002
+    takes 1.0 1500ms
+    minutes 2.0 4 8
+    takes 2.0 2s
+    minutes 3.0 8 16
+    takes 3.0 2500ms
+    minutes 4.0 16 32
+    takes 4.0 3s
+    minutes 1.1 102 204
+    takes 1.1 1s
+    dies 1.0 after 1
+    lose 4.0 to 0
+    """
+  options = "--producers 5 --readers 2 --mergers 2 --chunk-size 3 --by-reader --audit"
+  with_tool(() => {
+    expect replay("{options} --sweep", text) == tables(
+      [
+        "     0      131                   3          2                0",
+        "     1      262                   5          0                0",
+      ],
+      ["0,131,3,0,1,0,0,1,0,0", "1,262,5,0,0,0,0,0,0,0", "all,393,8,0,1,0,0,1,0,0"],
+    )
+    expect replay(options, text) == tables(
+      [
+        "     0      131                   1          4                1",
+        "     1      262                   5          0                0",
+      ],
+      ["0,131,1,0,1,2,0,1,0,0", "1,262,5,0,0,0,0,0,0,0", "all,393,6,0,1,2,0,1,0,0"],
+    )
+  })
+}
+
+test "a sweep takes dead attempts out of two chunks, and a repeat doesn't bring one back"
+    with scenarios {
+  text = """
+    # Two dead attempts in two chunks. One arrives again while the seal is awaited.
+    minutes 0.0 9000
+    takes 0.0 1s
+    minutes 1.0 2
+    takes 1.0 1200ms
+    minutes 2.0 4
+    takes 2.0 1400ms
+    minutes 3.0 9003
+    takes 3.0 1600ms
+    minutes 4.0 16
+    takes 4.0 1800ms
+    minutes 5.0 32
+    takes 5.0 2s
+    minutes 6.0 64
+    takes 6.0 2200ms
+    minutes 0.1 101
+    takes 0.1 1s
+    minutes 3.1 108
+    takes 3.1 2s
+    dies 0.0 after 1
+    dies 3.0 after 1
+    lose 3.1 to 0
+    delay 6.0 to 0 by 1h
+    repeat 0.0 to 0 after 6500ms
+    """
+  options = "--producers 7 --readers 1 --mergers 1 --chunk-size 2 --by-reader --audit"
+  with_tool(() => {
+    expect replay("{options} --sweep", text) == tables(
+      ["     0      327                   4          3                0"],
+      ["0,327,4,0,2,0,0,0,1,0", "all,327,4,0,2,0,0,0,1,0"],
+    )
+  })
+}
+
+test "a sweep catches a superseded block that's merged while the seal is awaited" with scenarios {
+  text = """
+    # 1.0 is accepted. The push of 1.1 overtakes it in file 0, after the last producer has reported.
+    minutes 0.0 1 2
+    takes 0.0 1s
+    minutes 1.0 2 4
+    takes 1.0 6s
+    minutes 1.1 102 204
+    takes 1.1 1500ms
+    minutes 2.0 4 8
+    takes 2.0 2s
+    minutes 3.0 8 16
+    takes 3.0 3s
+    delay 1.0 to 0 by 800ms
+    lose 3.0 to 0
+    lose 2.0 to 1
+    """
+  options = "--producers 4 --readers 2 --mergers 1 --chunk-size 4 --by-reader --audit"
+  with_tool(() => {
+    expect replay("{options} --sweep", text) == tables(
+      [
+        "     0       15                   2          2                0",
+        "     1       30                   3          1                0",
+      ],
+      ["0,15,2,0,1,0,0,1,0,0", "1,30,3,0,0,0,0,1,0,0", "all,45,5,0,1,0,0,2,0,0"],
+    )
+  })
+}
+
+test "a sweep may leave an empty list of contents" with scenarios {
+  text = """
+    # The sweep leaves nothing.
+    minutes 0.0 9000
+    takes 0.0 1s
+    minutes 1.0 2
+    takes 1.0 2s
+    minutes 0.1 101
+    takes 0.1 1s
+    dies 0.0 after 1
+    lose 1.0 to 0
+    """
+  options = "--producers 2 --readers 1 --mergers 1 --chunk-size 2 --by-reader --audit"
+  with_tool(() => {
+    expect replay("{options} --sweep", text) == tables(
+      ["     0      103                   0          2                0"],
+      ["0,103,0,0,1,0,0,1,0,0", "all,103,0,0,1,0,0,1,0,0"],
+    )
+  })
+}
+
+test "what a crash leaves of a file is swept later" with scenarios {
+  text = """
+    # The crash comes before the seal is on disk. It erases 3.0 and 4.0, and leaves the chunk with 1.0.
+    minutes 0.0 1
+    takes 0.0 1s
+    minutes 1.0 9001
+    takes 1.0 1500ms
+    minutes 2.0 4
+    takes 2.0 2s
+    minutes 3.0 8
+    takes 3.0 2500ms
+    minutes 4.0 9004
+    takes 4.0 3s
+    minutes 5.0 32
+    takes 5.0 3500ms
+    minutes 1.1 102
+    takes 1.1 1s
+    minutes 4.1 116
+    takes 4.1 500ms
+    dies 1.0 after 1
+    dies 4.0 after 1
+    lose 5.0 to 0
+    crash 0 at 7018ms for 100ms
+    """
+  options = "--producers 6 --readers 1 --mergers 1 --chunk-size 3 --by-reader --audit"
+  with_tool(() => {
+    expect replay("{options} --sweep", text) == tables(
+      ["     0      263                   2          4                0"],
+      ["0,263,2,0,1,0,0,1,0,2", "all,263,2,0,1,0,0,1,0,2"],
+    )
+  })
+}
+
+test "with no mergers, a sweep leaves every block under no_list" with scenarios {
+  text = """
+    minutes 0.0 9000
+    takes 0.0 1s
+    minutes 1.0 2
+    takes 1.0 2s
+    minutes 0.1 101
+    takes 0.1 1s
+    dies 0.0 after 1
+    """
+  options = "--producers 2 --readers 1 --mergers 0 --chunk-size 2 --by-reader --audit"
+  with_tool(() => {
+    expect replay("{options} --sweep", text) == tables(
+      ["     0      103                   0          2                0"],
+      ["0,103,0,2,0,0,0,0,0,0", "all,103,0,2,0,0,0,0,0,0"],
+    )
+  })
+}
