@@ -86,6 +86,7 @@ spec fn Coordinator.may_take(self, action: Action) -> Bool {
       worker == @job.worker_of(attempt)
     :send(:to_merger(merger, :seal(reader, sweep_for))) => @job.merger_of(reader) == merger
       and sweep_for == if @job.sweep { @acceptance.complete } else { none }
+    :send(:to_merger(_, :sweep_for(accepted))) => @job.sweep and @acceptance.complete == accepted
     :set_timer(_, :to_coordinator(:attempt_overdue(_) | :seal_due(_, _) | :total_overdue(_))) =>
       true
     else => false
@@ -156,6 +157,7 @@ pub fn Coordinator.receive(edit self, message: ToCoordinator, edit outbox: Outbo
       @manifests[reader] = manifest
       if @acceptance.complete is not none { @queue_reader(reader) }
     }
+    :ask_accepted(merger) => @send_sweep(merger, edit outbox)
     :total_overdue(reader) => if @readers[reader] is :running { @send_start(reader, edit outbox) }
     :total(reader, minutes) => if @readers[reader] is :running {
       @readers[reader] = :done(minutes)
@@ -190,7 +192,16 @@ fn Coordinator.consider(edit self, attempt: Attempt, edit outbox: Outbox) {
     @start_attempt(Attempt { producer: successor, number: 0 }, edit outbox)
   }
 
-  if @acceptance.complete is not none { @schedule_seals(edit outbox) }
+  if @acceptance.complete is none { return }
+
+  // A file may fill up and seal itself before any request for a seal.
+  for merger in 0..@job.mergers { @send_sweep(merger, edit outbox) }
+  @schedule_seals(edit outbox)
+}
+
+fn Coordinator.send_sweep(self, merger: Size, edit outbox: Outbox) {
+  accepted = @sweep_for() else return
+  outbox.push(:send(:to_merger(merger, :sweep_for(accepted))))
 }
 
 // A file that filled up has sealed itself. The others wait a little for pushes that are on their

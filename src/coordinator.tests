@@ -124,3 +124,14 @@ test "if the job sweeps, each request for a seal has the accepted attempts" {
   expect coordinator.sends(:seal_due(1, each(0..5)))
     == [:to_merger(0, :seal(1, Frozen.of(Accepted { numbers: [0, 0] })))]
 }
+
+test "if the job sweeps, each merger is told the accepted attempts at last, and again if it asks" {
+  var coordinator = Coordinator(Job { ..small_job, mergers: 2, sweep: true })
+  expect coordinator.sends(:finished(attempt(0, 1))) is [:to_worker(_, _)]
+  expect coordinator.answer(:ask_accepted(1)) == []
+
+  accepted = Frozen.of(Accepted { numbers: [1, 0] })
+  expect coordinator.sends(:finished(attempt(1)))[1..]
+    == [:to_merger(0, :sweep_for(accepted)), :to_merger(1, :sweep_for(accepted))]
+  expect coordinator.answer(:ask_accepted(1)) == [:send(:to_merger(1, :sweep_for(accepted)))]
+}

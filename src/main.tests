@@ -557,6 +557,27 @@ test "a file that sealed itself before the last attempt was accepted isn't swept
   })
 }
 
+test "a file that fills while its seal is awaited is swept, even if its merger missed the news"
+    with scenarios {
+  crash = each("", "crash 0 at 5s for 1200ms", "crash 0 at 6200ms for 100ms")
+  with_tool(() => {
+    expect contents_traced(sweep_job, "{dead_attempt}delay 3.0 to 0 by 4s\n{crash}")
+      == ["sealed file 0 [0.0 2.0 3.0]", "chunk 0 [0.0 2.0 3.0]"]
+  })
+}
+
+test "a trace shows the sweep's own messages" with scenarios {
+  with_tool(() => {
+    lines = replay("{sweep_job} --mergers 1 --trace", dead_attempt).stdout.lines()
+    for ending in [
+      "  merger 0 > coordinator: which attempts are accepted?",
+      "  coordinator > merger 0: sweep out all but [0.0 1.1 2.0 3.0]",
+    ] {
+      expect lines.count(line => line.ends_with(ending)) == 1
+    }
+  })
+}
+
 test "with no mergers, --sweep does nothing" with scenarios {
   options = "{every_option} --mergers 0 --trace"
   with_tool(() => {

@@ -41,11 +41,13 @@ pub fn Merger.new(id: Size, job: Job) -> Merger {
 pub fn Merger.sealed_files(self) -> Int { @files.count((_, file) => file.phase == :sealed) }
 
 // All that a merger tells other nodes is a sealed file's list of contents, or one of its chunks.
+// If the job sweeps, it may also ask for the accepted attempts.
 spec fn Merger.may_take(self, action: Action) -> Bool {
   match action {
     :send(:to_coordinator(:sealed(reader, manifest))) => @files.has(reader)
       and @files[reader].manifest() is some(listed)
       and listed.chunks == manifest.chunks
+    :send(:to_coordinator(:ask_accepted(id))) => @job.sweep and id == @id
     :read(_, :to_reader(reader, :chunk(index, blocks))) =>
       @files.has(reader) and @files[reader].read_chunk(index) == blocks
     :write(_, :to_merger(id, :chunk_stored(_, _) | :seal_stored(_))) => id == @id
@@ -109,6 +111,7 @@ pub fn Merger.receive(edit self, message: ToMerger, edit outbox: Outbox) {
 
   match message {
     :push(block) => @merge(block, edit outbox)
+    :sweep_for(accepted) => @sweep_for = accepted
     :seal(reader, sweep_for) => {
       @sweep_for = sweep_for
       @seal(reader, edit outbox)
@@ -157,7 +160,15 @@ fn Merger.merge(edit self, block: Block, edit outbox: Outbox) {
       }
 
       // A file with a block from every producer has nothing left to wait for.
-      if size == @job.producers { @seal(block.reader, edit outbox) }
+      if size == @job.producers {
+        @seal(block.reader, edit outbox)
+
+        // The accepted attempts may have been sent, and then lost or forgotten in a crash. An
+        // answer usually comes before the seal's write is done.
+        if @job.sweep and @sweep_for is none {
+          outbox.push(:send(:to_coordinator(:ask_accepted(@id))))
+        }
+      }
     }
   }
 }

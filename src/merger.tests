@@ -133,3 +133,16 @@ test "a file that's already sealed isn't swept" {
   expect merger.answer(:seal_stored(0)) == whole
   expect merger.answer(:seal(0, accepted())) == whole
 }
+
+test "a merger asks for the accepted attempts when a file fills, unless it still knows them" {
+  var merger = merger_with([0, 1, 2])
+  _ = merger.answer(:chunk_stored(0, 2))
+  expect merger.answer(:sweep_for(accepted())) == []
+  has_crashed = each(false, true)
+  if has_crashed { merger.crash() }
+  _ = merger.answer(:push(block(2)))
+  expect merger.answer(:push(block(3))).has(:send(:to_coordinator(:ask_accepted(0)))) == has_crashed
+  if has_crashed { _ = merger.answer(:sweep_for(accepted())) }
+  expect merger.answer(:seal_stored(0))
+    == swept_announcement([[attempt(0), attempt(2)], [attempt(3)]])
+}

@@ -17,11 +17,12 @@ pub data Traffic { sent: Int = 0, lost: Int = 0, duplicated: Int = 0, late: Int 
 pub type Network {
   faults: NetworkFaults,
   rng: random.Rng,
+  sweep_rng: random.Rng,
   pub readonly traffic: Traffic = Traffic {},
 }
 
 pub fn Network.new(seed: Int, faults: NetworkFaults) -> Network {
-  Network { faults, rng: Stream.network.rng(seed) }
+  Network { faults, rng: Stream.network.rng(seed), sweep_rng: Stream.sweeps.rng(seed) }
 }
 
 // Returns how long each copy of a message takes to arrive. There are no copies if it's lost.
@@ -38,6 +39,15 @@ pub fn Network.transmit(edit self, sender: Node, recipient: Node) -> List<Durati
   delays
 }
 
+// Like `transmit`, for a message that only a sweep needs. Its faults come from a stream of their
+// own, so that the other messages keep theirs.
+pub fn Network.transmit_for_sweep(edit self, sender: Node, recipient: Node) -> List<Duration> {
+  swap(edit @rng, edit @sweep_rng)
+  delays = @transmit(sender, recipient)
+  swap(edit @rng, edit @sweep_rng)
+  delays
+}
+
 // Like `transmit`, for a push whose fault a script gives. None of the rates applies to it.
 pub fn Network.transmit_scripted(
   edit self,
@@ -45,11 +55,11 @@ pub fn Network.transmit_scripted(
   recipient: Node,
   fault: PushFault,
 ) -> List<Duration> {
-  var healthy = Network { faults: NetworkFaults {}, rng: @rng }
+  var healthy = Network { ..self, faults: NetworkFaults {} }
   usual = healthy.transmit(sender, recipient)[0]
 
   // Its random faults are drawn and dropped, so that the messages after it keep theirs.
-  var unscripted = Network { faults: @faults, rng: @rng }
+  var unscripted = copy self
   _ = unscripted.transmit(sender, recipient)
   @rng = unscripted.rng
 
@@ -122,4 +132,15 @@ test "a scripted push has just its own fault, and disturbs no other message" (se
       expect scripted.transmit(:worker(0), :merger(0)) == plain.transmit(:worker(0), :merger(0))
     }
   }
+}
+
+test "a sweep's messages meet the same faults, and disturb no other message" {
+  faults = NetworkFaults { loss: 20.0, duplicates: 50.0, late: 10.0 }
+  var sweeping = Network(1, faults), plain = Network(1, faults), lost = 0
+  for _ in 0..1_000 {
+    if sweeping.transmit_for_sweep(:coordinator, :merger(0)).is_empty() { lost += 1 }
+    expect sweeping.transmit(:worker(0), :merger(0)) == plain.transmit(:worker(0), :merger(0))
+  }
+
+  expect 150 < lost < 250 and sweeping.traffic.sent == 2_000
 }

@@ -30,6 +30,7 @@ pub type ToCoordinator =
   | begin
   | finished(Attempt)
   | sealed(ReaderId, Frozen<Manifest>)
+  | ask_accepted(merger: Size)
   | total(ReaderId, minutes: Size)
   | attempt_overdue(Attempt)        // from a timer
   | seal_due(ReaderId, tries: Int)  // from a timer
@@ -45,6 +46,7 @@ pub type ToWorker =
 
 pub type ToMerger =
   | push(Block)
+  | sweep_for(Frozen<Accepted>)
   | seal(ReaderId, sweep_for: Frozen<Accepted>?)  // with none unless the job sweeps
   | fetch_chunk(ReaderId, index: Size)
   | chunk_stored(ReaderId, file_size: Size)  // from the disk

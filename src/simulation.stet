@@ -185,6 +185,8 @@ fn Cluster.send(edit self, sender: Node, message: Message) {
   delays = if message is :to_merger(_, :push(block))
       and @script.pushes.get((block.attempt, block.reader)) is some(fault) {
     @network.transmit_scripted(sender, message.recipient(), fault)
+  } else if message is :to_merger(_, :sweep_for(_)) | :to_coordinator(:ask_accepted(_)) {
+    @network.transmit_for_sweep(sender, message.recipient())
   } else {
     @network.transmit(sender, message.recipient())
   }

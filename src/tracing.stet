@@ -1,5 +1,5 @@
 // Puts a simulation's events into words, for --trace.
-import ./blocks { Attempt }
+import ./blocks { Accepted, Attempt }
 import ./protocol { Message, Node }
 import ./simulation { Event }
 
@@ -27,6 +27,7 @@ fn describe(message: Message) -> Text? {
       :finished(attempt) => "finished {label(attempt)}"
       :sealed(reader, manifest) =>
         "sealed file {reader} {manifest.chunks.map(c => list(c)).join("")}"
+      :ask_accepted(_) => "which attempts are accepted?"
       :total(_, minutes) => "total of {minutes} minutes"
       :begin | :attempt_overdue(_) | :seal_due(_, _) | :total_overdue(_) => none
     }
@@ -38,15 +39,13 @@ fn describe(message: Message) -> Text? {
     }
     :to_merger(_, body) => match body {
       :push(block) => "push {label(block.attempt)} to file {block.reader}"
+      :sweep_for(accepted) => "sweep out all but {list_accepted(accepted)}"
       :seal(reader, _) => "seal file {reader}"
       :fetch_chunk(_, index) => "fetch chunk {index}"
       :chunk_stored(_, _) | :seal_stored(_) => none
     }
     :to_reader(_, body) => match body {
-      :start(accepted, _) => {
-        attempts = List.filled_by(accepted.numbers.size, producer => accepted.attempt_of(producer))
-        "count {list(attempts)}"
-      }
+      :start(accepted, _) => "count {list_accepted(accepted)}"
       :chunk(index, blocks) => "chunk {index} {list(blocks.map(block => block.attempt))}"
       :original(block) => "original {label(block.attempt)}"
       :fetch_overdue(_, _) => none
@@ -66,6 +65,10 @@ fn name_of(node: Node) -> Text {
 fn label(attempt: Attempt) -> Text { "{attempt.producer}.{attempt.number}" }
 
 fn list(attempts: [Attempt]) -> Text { "[{attempts.map(attempt => label(attempt)).join(" ")}]" }
+
+fn list_accepted(accepted: Accepted) -> Text {
+  list(List.filled_by(accepted.numbers.size, producer => accepted.attempt_of(producer)))
+}
 
 test describe {
   :to_coordinator(:finished(Attempt { producer: 3, number: 1 }))        => "finished 3.1"
