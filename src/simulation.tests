@@ -44,7 +44,7 @@ fn Witness.check(edit self, message: Message) {
   match message {
     // A sealed file never changes.
     :to_coordinator(:sealed(reader, manifest)) => {
-      listed = Manifest { chunks: manifest.chunks }
+      listed = Manifest { chunks: manifest.chunks, swept: manifest.swept }
       expect @manifests.get_or_insert(reader, listed) == listed
     }
 
@@ -209,7 +209,7 @@ test "each merger goes on crashing, at the same rate, for as long as the job las
 // Generated scenarios seldom crash a merger in the few milliseconds that matter, so this one has
 // many files on a busy disk, and checks that each kind of crash did happen.
 test "every rule holds when mergers crash during writes, seals and fetches" {
-  job = Job { ..small_job, readers: 16, chunk_size: 3 }
+  job = Job { ..small_job, readers: 16, chunk_size: 3, sweep: each(false, true) }
   var lost_blocks = 0, unsealed_files = 0, fallbacks = 0, merged_blocks = 0
   for seed in 0..40 {
     crashes = Crashes { per_hour: 1_200.0, downtime: if seed % 2 == 0 { 10ms } else { 6s } }
@@ -345,6 +345,7 @@ data Shape {
   mergers: FewOrNone,
   chunk_size: Few,
   seal_wait_seconds: FewOrNone,
+  sweep: Bool,
 }
 
 data Trouble {
@@ -365,6 +366,7 @@ fn scenario_of(seed: Int, shape: Shape, trouble: Trouble) -> Scenario {
       mergers: shape.mergers,
       chunk_size: shape.chunk_size,
       seal_wait: 1s * shape.seal_wait_seconds,
+      sweep: shape.sweep,
     },
     workload: Workload {
       seed,
@@ -463,11 +465,13 @@ test "every rule holds under any script, and the totals are the accepted attempt
 }
 
 // A slow model of the audit. It keeps every event, and looks inside the nodes to see when a file
-// begins to seal and what a reader consumes, where the audit goes by what a watcher is told.
+// begins to seal, what it holds then and what a reader consumes, where the audit goes by what a
+// watcher is told.
 type Transcript {
   events: List<Event> = [],
-  last_seal: Map<ReaderId, Size> = Map(),  // the position of the event that began it
-  originals: List<Block> = [],             // those that were consumed
+  last_seal: Map<ReaderId, Size> = Map(),         // the position of the event that began it
+  unswept: Map<ReaderId, List<Attempt>> = Map(),  // what the file held then
+  originals: List<Block> = [],                    // those that were consumed
   pickups: List<PickupCounts> = [],
 }
 
@@ -487,6 +491,9 @@ fn transcribe(scenario: Scenario) -> Transcript {
     for reader, was_open in were_open {
       if was_open and not cluster.is_open(reader) {
         transcript.last_seal[reader] = transcript.events.size
+        merger = scenario.job.merger_of(reader) else panic("it has a file")
+        transcript.unswept[reader] =
+          cluster.mergers[merger].files[reader].blocks.map(block => block.attempt)
       }
     }
 
@@ -509,8 +516,10 @@ fn Transcript.cause(self, block: Block) -> Column {
     start else panic("a reader's first message is its start")
   manifest = announced else return :no_list
 
-  listed = manifest.chunks.flat_map(chunk => chunk)
-  if listed.any(other => other.producer == block.attempt.producer and other != block.attempt) {
+  listed_or_swept = manifest.chunks.flat_map(chunk => chunk) + @unswept[block.reader]
+  if listed_or_swept.any(
+    other => other.producer == block.attempt.producer and other != block.attempt
+  ) {
     return :displaced
   }
 
@@ -562,10 +571,11 @@ test "the audit agrees with a slow model, under any script and any faults" (
 }
 
 test "the audit agrees with the model on busy jobs, which use every column" {
+  sweep = each(false, true)
   var used = Set<Column>()
   for seed in 0..30 {
     used.extend(check_audit(Scenario {
-      job: Job { ..small_job, readers: 16, chunk_size: 3, seal_wait: 0s },
+      job: Job { ..small_job, readers: 16, chunk_size: 3, seal_wait: 0s, sweep },
       workload: Workload { seed, task_failures: 5.0 },
       faults: NetworkFaults { loss: 5.0, duplicates: 20.0, late: 20.0 },
       crashes: if seed % 2 == 0 {
@@ -576,5 +586,100 @@ test "the audit agrees with the model on busy jobs, which use every column" {
     }))
   }
 
-  expect used == Set.of(Column.all)
+  // None of these files seals itself with a superseded block, so a sweep leaves nothing to bypass.
+  expect used == Set.of(Column.all.filter(column => not (sweep and column == :bypassed)))
+}
+
+// Checks each list of contents against what its file held when it began to seal. Returns how many
+// of the lists had something swept out, and how many still have a superseded attempt.
+fn check_sweeps(scenario: Scenario) -> (Int, Int) {
+  transcript = transcribe(scenario)
+  var witness = Witness {}, last_acceptance = 0
+  for at, event in transcript.events {
+    if witness.first_finished.size < scenario.job.producers { last_acceptance = at }
+    witness.see(event)
+  }
+
+  var swept = 0, spoiled = 0
+  for reader, manifest in witness.manifests {
+    held = transcript.unswept[reader]
+    good = held.filter(attempt => witness.is_accepted(attempt))
+    listed = manifest.chunks.flat_map(chunk => chunk)
+    expect good.all(attempt => listed.has(attempt))
+    expect manifest.chunks == listed.chunks(scenario.job.chunk_size).map(chunk => copy chunk)
+
+    // Only a file that sealed itself may be missed, if it was too early or the news was held up.
+    began = transcript.last_seal[reader]
+    was_requested = transcript.events[began] is :arrival(_, :to_merger(_, :seal(_, _)))
+    is_reliable = scenario.faults.loss == 0.0 and scenario.faults.late == 0.0
+    if was_requested or (is_reliable and began > last_acceptance) {
+      expect listed == good
+    } else {
+      expect listed == good or listed == held
+    }
+
+    if listed != held { swept += 1 }
+    if listed != good { spoiled += 1 }
+  }
+
+  (swept, spoiled)
+}
+
+test "a sweep takes out just the superseded blocks, under any script and any faults" (
+  seed: Int,
+  shape: Shape,
+  trouble: Trouble,
+  lines: List<Line>,
+) {
+  var scenario = scenario_of(seed, Shape { ..shape, sweep: true }, trouble)
+  _ = scenario.follow(lines)
+  _ = check_sweeps(scenario)
+}
+
+test "on busy jobs some files are swept, and some seal themselves too early for that" {
+  late = each(0.0, 20.0)
+  var swept = 0, spoiled = 0
+  for seed in 0..30 {
+    counts = check_sweeps(Scenario {
+      job: Job { ..small_job, producers: 8, readers: 16, chunk_size: 3, sweep: true },
+      workload: Workload { seed, task_failures: 20.0 },
+      faults: NetworkFaults { duplicates: 20.0, late },
+      crashes: Crashes { per_hour: 600.0, downtime: 10ms },
+    })
+
+    swept += counts.0
+    spoiled += counts.1
+  }
+
+  expect swept > 0 and spoiled > 0
+}
+
+// The pushes, writes, seals and crashes up to the first reader's start, with their times.
+fn merging_of(scenario: Scenario) -> (List<(Duration, Event)>, Outcome) {
+  var events = List<(Duration, Event)>(), has_started = false
+  outcome = run(scenario, (now, event) => {
+    if event is :arrival(_, :to_reader(_, _)) { has_started = true }
+    is_push = event is :arrival(_, message) | :loss(_, message) | :miss(_, message)
+      and message is :to_merger(_, :push(_))
+    if not has_started and (is_push or event is :disk_done(_, _) | :sealing(_) | :crash(_)) {
+      events.push((now, event))
+    }
+  })
+
+  (events, outcome)
+}
+
+test "a sweep changes no push, write or crash before the readers start, and no total" (
+  seed: Int,
+  shape: Shape,
+  trouble: Trouble,
+  lines: List<Line>,
+) {
+  var scenario = scenario_of(seed, Shape { ..shape, sweep: false }, trouble)
+  _ = scenario.follow(lines)
+  (plain_events, plain) = merging_of(scenario)
+  (swept_events, swept) =
+    merging_of(Scenario { ..scenario, job: Job { ..scenario.job, sweep: true } })
+  expect swept_events == plain_events
+  expect swept.accepted == plain.accepted and swept.totals == plain.totals
 }
