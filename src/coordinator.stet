@@ -194,9 +194,19 @@ fn Coordinator.consider(edit self, attempt: Attempt, edit outbox: Outbox) {
 
   if @acceptance.complete is none { return }
 
-  // A file may fill up and seal itself before any request for a seal.
-  for merger in 0..@job.mergers { @send_sweep(merger, edit outbox) }
+  @send_sweeps(edit outbox)
   @schedule_seals(edit outbox)
+}
+
+// A file may fill up and seal itself before any request for a seal.
+fn Coordinator.send_sweeps(self, edit outbox: Outbox) {
+  claim @may_add(old outbox, outbox)
+
+  for merger in 0..@job.mergers {
+    invariant @may_add(old outbox, outbox)
+
+    @send_sweep(merger, edit outbox)
+  }
 }
 
 fn Coordinator.send_sweep(self, merger: Size, edit outbox: Outbox) {

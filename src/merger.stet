@@ -33,7 +33,7 @@ pub type Merger {
   }
 
 pub fn Merger.new(id: Size, job: Job) -> Merger {
-  claim result.files.is_empty()
+  claim result.files.is_empty() and result.sweep_for is none
 
   Merger { id, job }
 }
@@ -109,6 +109,28 @@ pub fn Merger.receive(edit self, message: ToMerger, edit outbox: Outbox) {
     }
   }
 
+  // A merger sweeps for the attempts that it was last sent.
+  claim @sweep_for == match message {
+    :sweep_for(accepted) => some(accepted)
+    :seal(_, sweep_for) => sweep_for
+    else => old @sweep_for
+  }
+
+  // No message takes a block out of a file, unless the merger was told that it's superseded.
+  claim every reader, file in old @files {
+    @files.has(reader) and every block in file.blocks {
+      @files[reader].blocks.has(block)
+        or (@sweep_for is some(accepted)
+          and accepted.numbers.get(block.attempt.producer) != block.attempt.number)
+    }
+  }
+
+  // If it has been told, a file is sealed with just its accepted blocks, in their order.
+  claim if message is :seal_stored(reader) and @sweep_for is some(accepted) {
+    @files[reader].blocks
+      == (old @files)[reader].blocks.filter(block => accepted.has(block.attempt))
+  }
+
   match message {
     :push(block) => @merge(block, edit outbox)
     :sweep_for(accepted) => @sweep_for = accepted
@@ -126,6 +148,7 @@ pub fn Merger.receive(edit self, message: ToMerger, edit outbox: Outbox) {
 }
 
 pub fn Merger.crash(edit self) {
+  claim @sweep_for is none
   claim every reader, file in @files {
     (old @files).has(reader) and file.blocks.is_prefix_of((old @files)[reader].blocks)
   }
