@@ -48,6 +48,18 @@ expect_line dead 'Blocks +0 from chunks, 200,000 from originals'
 "$PROGRAM" --audit > audit
 expect_line audit 'all,60271617,173283,0,651,20083,0,991,2,4990'
 
+# A sweep wins back those 20,083 bypassed blocks, with the same pushes and writes, as README.md says.
+"$PROGRAM" --sweep --audit > swept_audit
+expect_line swept_audit 'all,60271617,193366,0,651,0,0,991,2,4990'
+"$PROGRAM" --sweep > swept
+expect_line swept "$(grep '^Pushes' first)"
+expect_line swept 'Disk writes +2,028 +8,161'
+expect_line swept 'Disk reads saved: 191,404 \(93.6%\)'
+
+# Two long files, with about half of their blocks to sweep out.
+"$PROGRAM" --producers 100000 --readers 2 --workers 100 --task-failures 50 --sweep > long
+expect_line long 'Chunks +[1-9].* usable, 0 bypassed'
+
 # A script gives 200,000 blocks the most minutes, and loses every push from half of the producers.
 # Its 100,000 crashes are in reverse order, and come after the job's end.
 awk 'BEGIN {
