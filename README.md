@@ -75,7 +75,7 @@ original is under the first of these that fits:
 | Column | Cause |
 |-|-|
 | `no_list` | The reader started without a list of contents, as with `--mergers 0`. |
-| `displaced` | The list has another attempt of that producer. |
+| `displaced` | The list has another attempt of that producer, or one was swept out of the listed file. |
 | `bypassed` | The block is listed in a bypassed chunk. |
 | `gave_up` | It's listed in a usable chunk. |
 | `lost` | The network lost its push. Finding the merger down isn't this. |
@@ -85,13 +85,27 @@ original is under the first of these that fits:
 The default job's last row is `all,60271617,173283,0,651,20083,0,991,2,4990`, so most of its
 originals were in bypassed chunks. An audit takes about half as much memory again as a report.
 
+## Sweeping out superseded blocks
+
+With `--sweep`, the coordinator tells the mergers which attempts were accepted, and they take the
+others' blocks out of each file as it's sealed. The rest keep their order and close up, with no extra
+disk operation. With chunks of 3 and 1.0 superseded, `[0.0 1.0 2.0][3.0]` becomes `[0.0 2.0 3.0]`,
+which is what the trace shows. Producer 1's accepted block is still fetched as an original, and the
+swept one still counts as "merged" among the pushes.
+
+The default job then bypasses no chunk, and saves 93.6% of its disk reads in place of 83.9%.
+
+**A file that's already sealed isn't swept,** because a sealed file never changes. A file with a block
+from every producer seals itself, and if that's done before its merger hears which attempts were
+accepted, its spoiled chunks are bypassed as usual. That's common when no push is lost.
+
 ## The nodes
 
 | Node | Its rules | What it does |
 |-|-|-|
 | Worker | src/worker.stet | Runs attempts, pushes each block once, and keeps the originals. |
-| Merger | src/merger.stet | Appends each producer's first block to the reader's file, and seals the file when it's complete or when asked. |
-| Coordinator | src/coordinator.stet | Accepts each producer's first attempt to report, asks for the remaining seals `--seal-wait` after the last one, and starts the readers. |
+| Merger | src/merger.stet | Appends each producer's first block to the reader's file, and seals the file when it's complete or when asked. With `--sweep`, sweeps it as it's sealed. |
+| Coordinator | src/coordinator.stet | Accepts each producer's first attempt to report, asks for the remaining seals `--seal-wait` after the last one, and starts the readers. With `--sweep`, tells the mergers the accepted attempts. |
 | Reader | src/reader.stet | Plans its fetches from the file's list of contents, and uses originals if its merger goes silent. |
 
 src/protocol.stet has their messages, and src/simulation.stet runs them on a simulated clock, network
@@ -109,10 +123,14 @@ Proved of each node, for any messages in any order, as long as it doesn't panic:
   a chunk is served just as it is in the file. It answers each request for a sealed file's list or
   one of its chunks. A file takes each producer's first block until it's complete or a seal is
   requested, and isn't sealed until the disk says so. A crash keeps just what's recorded as on disk.
+  No message takes a block out of a file if it's from one of the accepted attempts that the merger was
+  last sent, or if it was sent none. If it has them when a seal reaches the disk, the file keeps just
+  their blocks, in order.
 - **Coordinator.** It accepts each producer's first attempt to report, and never replaces it. Each
   reader that it starts is sent those attempts, and the list of contents that was announced for that
   reader, if one has arrived. The job's totals are the ones that the running readers reported, each
-  under its own reader, and there are none until all have.
+  under its own reader, and there are none until all have. Any attempts that it tells a merger to
+  sweep for are the accepted ones, and it tells none without `--sweep`.
 - **Reader.** It reports only its tally's total. A tally has one just when it has consumed exactly
   one block from each accepted attempt, and it's the sum of those blocks. A reader never asks for a
   superseded original, or for a chunk that's listed with a superseded attempt. As long as chunks
@@ -152,6 +170,8 @@ tested, on whole jobs with generated sizes, faults and scripts, on fixed jobs, o
 - when seals are requested, how long timers run, when readers get their turns, and that jobs finish,
   even with every merger down;
 - that a merger does write each full chunk, and seal a file that's complete or that it's asked to;
+- that the mergers hear of the accepted attempts in time to sweep, that a list of contents names what
+  was swept out, and that a sweep changes no push, write or crash before the readers start;
 - which worker and merger each task uses, and how the log and the faults follow from the seed;
 - the simulated network, disks and crashes;
 - how a script is read or refused, and that its pushes and crashes happen as it says;
