@@ -114,68 +114,77 @@ change. NOTES.md has the timings and the smaller rules.
 
 ## What's proved, and what's tested
 
-Proved of each node, for any messages in any order, as long as it doesn't panic:
-- **Worker.** A block has the log's minutes for its attempt and reader, whether it's pushed or
-  fetched, and a request for an original gets that very block. No original is ever discarded.
-- **Merger.** No message or crash changes a sealed file, and all of it is recorded as being on disk.
-  A file holds only blocks that were pushed for its reader, and never two from one producer. A merger
-  announces and serves only sealed files: a list of contents says exactly what each chunk holds, and
-  a chunk is served just as it is in the file. It answers each request for a sealed file's list or
-  one of its chunks. A file takes each producer's first block until it's complete or a seal is
-  requested, and isn't sealed until the disk says so. A crash keeps just what's recorded as on disk.
-  No message takes a block out of a file if it's from one of the accepted attempts that the merger was
-  last sent, or if it was sent none. If it has them when a seal reaches the disk, the file keeps just
-  their blocks, in order.
-- **Coordinator.** It accepts each producer's first attempt to report, and never replaces it. Each
-  reader that it starts is sent those attempts, and the list of contents that was announced for that
-  reader, if one has arrived. The job's totals are the ones that the running readers reported, each
-  under its own reader, and there are none until all have. Any attempts that it tells a merger to
-  sweep for are the accepted ones, and it tells none without `--sweep`.
-- **Reader.** It reports only its tally's total. A tally has one just when it has consumed exactly
-  one block from each accepted attempt, and it's the sum of those blocks. A reader never asks for a
-  superseded original, or for a chunk that's listed with a superseded attempt. As long as chunks
-  arrive as listed and originals are its own accepted ones, it has a fetch in flight until it has a
-  total, even after giving up on its merger, and then it reports. Each fetch in flight has been
-  requested, with a timer, and is requested again whenever it's overdue.
+The proofs are about single nodes and their parts. None is about a whole running job, or about how
+many reads are saved.
 
-Proved of the parts together, in src/planning.stet and src/exactly_once.stet:
-- A plan has every listed chunk whose attempts are all accepted, once, and no other chunk. It has an
-  original for each producer that those chunks lack, once, and no other original.
-- A plan made from a sealed file's list brings exactly one block from each accepted attempt, and no
-  other block. In any order and with any repeats, they complete a tally, whose total is the sum of
-  the originals. That takes as given that an accepted attempt pushed the same block that it kept.
-
-Proved of a script, once it has been read: the log has the minutes that it gives an attempt, and the
-attempt is dealt the time and the death that it gives. That a worker then keeps to those two is only
-tested.
-
-Proved of the audit: it keeps a tally of its own for each reader, and a row's eight counts add up to
-the blocks in that tally. `merged` has just those from chunks. A row is made only from a complete
-tally, which is checked on every call, and then adds up to the number of accepted attempts.
-
-Proved of the command: the options that are given become the scenario unchanged, and no report or
-audit is made from a run that hasn't passed the check below. `--trace` prints as the job runs, so it
-comes before the check.
-
-Checked on every run: every reader has a total, which equals a direct sum of the accepted attempts
+**Checked on every run.** Every reader has a total, which equals a direct sum of the accepted attempts
 from the viewing log, with any scripted minutes. The program panics if not. The check itself is only
-tested.
+tested. At every event, it also checks that the simulated clock hasn't reached its end.
 
-Checked at every event: the simulated clock hasn't reached its end, where delays would take no time.
+**Proved of each node,** for any messages in any order, as long as it doesn't panic:
+- Worker
+  - A block has the log's minutes for its attempt and reader, whether it's pushed or fetched.
+  - A request for an original gets that very block, and no original is ever discarded.
+- Merger
+  - A file holds only blocks that were pushed for its reader, and never two from one producer. It
+    goes on taking each producer's first block until it's complete or a seal is requested.
+  - A file isn't sealed until the disk says so. After that, no message or crash changes it.
+  - A crash keeps just the blocks that the merger has recorded as on disk, which is all of a sealed
+    file.
+  - Only sealed files are announced or read, and each request for such a file's list of contents or
+    chunks is answered. The list says exactly what each chunk holds, and a chunk is sent as it is.
+  - If the merger knows the accepted attempts when a seal reaches the disk, the file keeps just their
+    blocks, in order. It never sweeps out a block of one of those attempts, and sweeps nothing if it
+    doesn't know them.
+- Coordinator
+  - It accepts each producer's first attempt to report, and never replaces it.
+  - Each reader that it starts is sent those attempts, and its own file's list of contents if that has
+    arrived.
+  - Any attempts that it tells a merger to keep are the accepted ones. Without `--sweep`, it tells none.
+  - The job has totals only once every reader has reported, and each is what that reader reported.
+- Reader
+  - It reports a total only when it has consumed exactly one block from each accepted attempt, and
+    the total is the sum of those blocks.
+  - It never asks for a superseded original, or for a chunk that's listed with a superseded attempt.
+  - As long as it's sent the blocks that it asked for, it keeps fetching until it has a total, and
+    then reports it. That holds even after it gives up on its merger.
+  - Each request has a timer. When that runs out, the reader asks again or stops waiting for it.
 
-The proofs stop at each node's outbox, and none is about a whole running job. So these are only
-tested, on whole jobs with generated sizes, faults and scripts, on fixed jobs, or on each part alone:
+**Proved of a reader's plan,** which is the chunks and originals that it sets out to fetch:
+- The plan has each listed chunk whose attempts are all accepted, and an original for each producer
+  that those chunks lack. It has each of them once, and nothing else.
+- A plan for a sealed file brings exactly one block from each accepted attempt, and no other block.
+  In any order and with any repeats, those blocks give the same total as the originals would. That
+  takes as given that an accepted attempt pushed the same block that it kept.
+
+**Proved of a script,** once it has been read: an attempt is given the minutes, the running time and
+the death that the script sets for it.
+
+**Proved of the audit,** which keeps its own record of the blocks that each reader consumes: a reader's
+eight counts add up to the blocks in that record, and `merged` counts just those from chunks. It checks
+that the record is complete before it makes a row, so a row adds up to the number of accepted attempts.
+
+**Proved of the command:** the options, once they've been read, go into the job's settings unchanged.
+No report or audit is made from a run whose totals haven't passed the check above. `--trace` prints as
+the job runs, so it comes before the check.
+
+**Only tested,** on whole jobs with generated sizes, faults and scripts, on fixed jobs, or on each part
+alone:
 - that the simulation hands each message to the right node unaltered, and that no node panics;
+- that a worker does push its blocks, and keeps to the running time and the death that it's given;
+- that a merger does write each full chunk, and seal a file that's complete or that it's asked to;
 - that a write has finished when the disk says so, and so before a seal is announced;
+- that a reader follows its plan, and gives up on its merger only after five requests;
 - when seals are requested, how long timers run, when readers get their turns, and that jobs finish,
   even with every merger down;
-- that a merger does write each full chunk, and seal a file that's complete or that it's asked to;
-- that the mergers hear of the accepted attempts in time to sweep, that a list of contents names what
-  was swept out, and that a sweep changes no push, write or crash before the readers start;
+- that `--sweep` reaches each file that's sealed on request. A file that seals itself can be missed,
+  if it fills before the last attempt is accepted, or if messages are lost or late;
+- that a sweep changes no push, write or crash before the first reader starts. After that it can, even
+  in a file that's still open;
 - which worker and merger each task uses, and how the log and the faults follow from the seed;
 - the simulated network, disks and crashes;
 - how a script is read or refused, and that its pushes and crashes happen as it says;
-- that the audit's tally consumes what the reader's does, and which cause each original is under,
-  both against a slow model, and that a run is the same with the audit as without;
-- that the command reads its options, fills in their defaults and runs that scenario, its trace, and
-  the numbers that the report and the audit print.
+- that the audit records the blocks that the reader really consumes, which cause each original is
+  under (swept ones too), and that a run is the same with the audit as without;
+- that the command reads its options, fills in their defaults and runs that job, its trace, and the
+  numbers that the report and the audit print.
