@@ -774,3 +774,59 @@ test "with no mergers, a sweep leaves every block under no_list" with scenarios 
     )
   })
 }
+
+test "two attempts that finish together give one total, with mergers or without" with scenarios {
+  text = """
+    # The two attempts finish together.
+    minutes 0.0 100
+    minutes 0.1 900
+    takes 0.0 6s
+    takes 0.1 1s
+    lose 0.0 to 0
+    """
+  options = "--producers 1 --readers 1 --seed 4 --audit"
+  with_tool(() => {
+    expect replay("{options} --mergers 0", text).stdout
+      == "{audit_header}\n0,900,0,1,0,0,0,0,0,0\nall,900,0,1,0,0,0,0,0,0\n"
+    expect replay(options, text) == CommandResult {
+      stdout: "{audit_header}\n0,900,1,0,0,0,0,0,0,0\nall,900,1,0,0,0,0,0,0,0\n",
+    }
+  })
+}
+
+const rough_job = "--producers 300 --readers 3 --loss 5 --late 10"
+
+test "a job with network faults has one total, with no mergers or with dead ones" with scenarios {
+  without_mergers = """
+    Attempts  300 accepted, 47 superseded
+    Messages  3,524 sent, 187 lost, 38 duplicated, 338 late
+    Pushes    0 merged, 0 repeated, 0 too late, 0 lost in crashes
+    Mergers   0 crashes
+    Files     0 sealed, 0 given up on
+    Chunks    0 usable, 0 bypassed
+    Blocks    0 from chunks, 900 from originals
+
+                 Without merging  With merging
+    Disk reads             1,106         1,106
+    Disk writes              320           320
+    Disk time            11.49 s       11.49 s
+    Job time             54.70 s       54.70 s
+
+    Viewing minutes: 266,892
+    Disk reads saved: 0 (0.0%)
+
+    """
+  with_dead_mergers = """
+    {audit_header}
+    0,90138,0,300,0,0,0,0,0,0
+    1,87271,0,300,0,0,0,0,0,0
+    2,89483,0,300,0,0,0,0,0,0
+    all,266892,0,900,0,0,0,0,0,0
+
+    """
+  with_tool(() => {
+    expect run_command("{rough_job} --mergers 0") == CommandResult { stdout: without_mergers }
+    expect run_command("{rough_job} --sweep --crash-rate 1e9 --downtime 24h --audit")
+      == CommandResult { stdout: with_dead_mergers }
+  })
+}
