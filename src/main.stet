@@ -162,6 +162,9 @@ claim before report.summary(merged, unmerged) {
   matches_log(merged, _) returned true and matches_log(unmerged, _) returned true
 }
 
+// The report gives one total for both of its runs.
+claim before report.summary(merged, unmerged) { merged.totals == unmerged.totals }
+
 fn main() -> u8 {
   options = cli.read<Options>("premerge") catch e { return cli.report(e) }
   scenario = load_scenario(options) catch e {
