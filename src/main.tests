@@ -830,3 +830,18 @@ test "a job with network faults has one total, with no mergers or with dead ones
       == CommandResult { stdout: with_dead_mergers }
   })
 }
+
+test "a push that races a request for a seal fares the same with --sweep and without"
+    with scenarios {
+  options = "--producers 4 --readers 3 --chunk-size 2 --task-failures 20 --late 30 --seed 2455"
+  with_tool(() => {
+    pushes = ["", " --sweep"].map(sweep => {
+      run_command("{options}{sweep} --trace").stdout
+        .lines()
+        .filter(line => line.contains(": push ") or line.starts_with("Pushes"))
+        .join("\n")
+    })
+
+    expect pushes[0].contains("push 2.1 to file 1") and pushes[1] == pushes[0]
+  })
+}
