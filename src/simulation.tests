@@ -729,3 +729,80 @@ test "a sweep changes no push, write or crash before the readers start, and no t
   expect swept_events == plain_events
   expect swept.accepted == plain.accepted and swept.totals == plain.totals
 }
+
+// One copy of a push, as it arrives or is lost.
+data PushFate {
+  at: Duration,
+  block: Block,
+  is_taken: Bool?,  // none once its merger has crashed after the first reader started
+}
+
+data PushLog { fates: List<PushFate> = [], first_start: Duration? = none, end: Duration = 0s }
+
+fn Cluster.pushes_taken(self) -> Int { @mergers.sum(merger => merger.pushes.merged) }
+
+fn log_pushes(scenario: Scenario) -> PushLog {
+  var cluster = Cluster(scenario), log = PushLog {}, excused = Set<Size>()
+  for merger in 0..scenario.job.mergers { cluster.schedule_outages(merger) }
+  cluster.deliver(:to_coordinator(:begin))
+  while cluster.coordinator.totals() is none {
+    taken_before = cluster.pushes_taken()
+    event = cluster.advance()
+    cluster.handle(event)
+    if event is :arrival(_, :to_reader(_, _)) { log.first_start = log.first_start else cluster.now }
+    if event is :crash(merger) and log.first_start is not none { excused.add(merger) }
+    if event is :arrival(_, message) | :loss(_, message) | :miss(_, message)
+        and message is :to_merger(merger, :push(block)) {
+      is_taken: Bool? = if excused.has(merger) {
+        none
+      } else {
+        cluster.pushes_taken() > taken_before
+      }
+
+      log.fates.push(PushFate { at: cluster.now, block, is_taken })
+    }
+  }
+
+  log.end = cluster.now
+  log
+}
+
+// Returns the pushes that were compared after the first reader started.
+fn check_same_pushes(scenario: Scenario) -> List<PushFate> {
+  plain = log_pushes(Scenario { ..scenario, job: Job { ..scenario.job, sweep: false } })
+  swept = log_pushes(Scenario { ..scenario, job: Job { ..scenario.job, sweep: true } })
+  end = min(plain.end, swept.end)
+  fates = plain.fates.filter(fate => fate.at < end)
+  expect swept.fates.filter(fate => fate.at < end) == fates
+  fates.filter(fate => plain.first_start is some(start) and fate.at > start)
+}
+
+test "a sweep changes no push's time or fate, under any script and any faults" (
+  seed: Int,
+  shape: Shape,
+  trouble: Trouble,
+  lines: List<Line>,
+) {
+  var scenario = scenario_of(seed, shape, trouble)
+  _ = scenario.follow(lines)
+  _ = check_same_pushes(scenario)
+}
+
+// Generated scenarios seldom have a push that races a repeated request for a seal, while other
+// files are being read. These have many, and some crashes of the other files' mergers.
+test "a sweep changes no push's time or fate on busy jobs, where readers start before it arrives" {
+  per_hour = each(0.0, 600.0)
+  var compared = List<PushFate>()
+  for seed in 0..30 {
+    compared.append(check_same_pushes(Scenario {
+      job: Job { ..small_job, producers: 8, readers: 24, mergers: 3, chunk_size: 2, seal_wait: 0s },
+      workload: Workload { seed, stragglers: 30.0, task_failures: 20.0 },
+      faults: NetworkFaults { loss: 20.0, duplicates: 20.0, late: 40.0 },
+      crashes: Crashes { per_hour, downtime: 10ms },
+    }))
+  }
+
+  for is_taken in [false, true] {
+    expect compared.count(fate => fate.is_taken == is_taken) > 50
+  }
+}
