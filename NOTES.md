@@ -19,6 +19,10 @@
    the number of producers.
 8. Asking for the audit never changes what happens in a run.
 9. A sweep never takes out a block of an accepted attempt.
+10. Merging never changes an answer: a job's accepted attempts, and so each reader's total, are those
+    that it has with `--mergers 0`, whatever is lost, late or crashed, and even in a tie.
+11. Until either run ends, each push arrives at the same time with `--sweep` as without. It's taken in
+    both runs or refused in both, unless its merger has crashed since the first reader started.
 
 ## Other rules
 - Two attempts of one producer may differ. Unless a script says otherwise they always do, since a
@@ -77,5 +81,8 @@
   request for a seal. A crash makes a merger forget them. If it doesn't know them when a file becomes
   complete, it asks once, and the seal doesn't wait for the answer. So a complete file also stays
   unswept if those messages are lost or late. A file that's sealed on request is always swept.
-- The sweep's own messages are traced and counted, and meet the same fault rates. They have their own
-  random stream, so `--sweep` accepts the same attempts, and gives the same totals, as a run without.
+- The sweep's own messages are traced and counted, and meet the same fault rates.
+- The network draws its faults from separate random streams: one for pushes, one for each file's seal
+  and chunks, one for the sweep's own messages, and one for all the rest. So two runs of a seed, with
+  mergers and without, can still meet different faults once their readers start.
+- For rule 11, a reader has started once the coordinator's message has reached it.

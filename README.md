@@ -12,29 +12,32 @@ and delayed, attempts stall or die, and mergers crash.
 
 That runs 2,000 producers and 100 readers, once with mergers and once without, and prints:
 
-    Attempts  2,000 accepted, 46 superseded
-    Messages  277,857 sent, 5,611 lost, 2,776 duplicated, 2,859 late
-    Pushes    194,017 merged, 5,614 repeated, 2 too late, 958 lost in crashes
+    Attempts  2,000 accepted, 52 superseded
+    Messages  276,821 sent, 5,535 lost, 2,672 duplicated, 2,836 late
+    Pushes    194,006 merged, 5,339 repeated, 1 too late, 1,112 lost in crashes
     Mergers   9 crashes
     Files     100 sealed, 0 given up on
-    Chunks    5,470 usable, 649 bypassed
-    Blocks    173,283 from chunks, 26,717 from originals
+    Chunks    5,492 usable, 633 bypassed
+    Blocks    173,828 from chunks, 26,172 from originals
 
                  Without merging  With merging
-    Disk reads           204,388        32,907
-    Disk writes            2,028         8,161
-    Disk time          1667.62 s      352.59 s
-    Job time            167.82 s       90.10 s
+    Disk reads           204,388        32,392
+    Disk writes            2,028         8,155
+    Disk time          1667.62 s      348.41 s
+    Job time            167.82 s       91.87 s
 
-    Viewing minutes: 60,271,617
-    Disk reads saved: 171,481 (83.9%)
+    Viewing minutes: 60,283,905
+    Disk reads saved: 171,996 (84.2%)
+
+Merging never changes the answer. A job accepts the attempts that it does with `--mergers 0`, and so
+has the same totals, whatever its mergers, chunks, seal wait, sweep, crashes and scripted pushes.
 
 The same options always give the same run. `--help` lists the sizes and fault rates that you can set.
 
     tmp/main --by-reader                       # each reader's total
     tmp/main --chunk-size 8 --seal-wait 5s     # smaller chunks, and more time for late pushes
     tmp/main --crash-rate 1e9 --downtime 24h   # every merger dies
-    tmp/main --producers 4 --readers 1 --chunk-size 2 --task-failures 20 --seed 2 --trace
+    tmp/main --producers 4 --readers 1 --chunk-size 2 --task-failures 20 --seed 23 --trace
 
 The last one prints every message of a small job in which a chunk is bypassed. There, `3.1` is
 producer 3's attempt 1. Ten million blocks take about 40 seconds and 1.4 GB.
@@ -82,7 +85,7 @@ original is under the first of these that fits:
 | `late` | No copy had reached the merger, up or down, when the file last began to seal. |
 | `crash` | Any other, such as one that a crash erased. |
 
-The default job's last row is `all,60271617,173283,0,651,20083,0,991,2,4990`, so most of its
+The default job's last row is `all,60283905,173828,0,634,19544,0,944,0,5050`, so most of its
 originals were in bypassed chunks. An audit takes about half as much memory again as a report.
 
 ## Sweeping out superseded blocks
@@ -93,7 +96,12 @@ disk operation. With chunks of 3 and 1.0 superseded, `[0.0 1.0 2.0][3.0]` become
 which is what the trace shows. Producer 1's accepted block is still fetched as an original, and the
 swept one still counts as "merged" among the pushes.
 
-The default job then bypasses no chunk, and saves 93.6% of its disk reads in place of 83.9%.
+The default job then bypasses no chunk, and saves 93.7% of its disk reads in place of 84.2%.
+
+To see what the sweep did, run a job with it and without. Until either run ends, each push arrives at
+the same time in both, and is taken in both or refused in both. **The one exception** is that a merger
+may take different pushes once it has crashed after the first reader started. Readers fetch other
+chunks after a sweep, so the crash may find other writes unfinished.
 
 **A file that's already sealed isn't swept,** because a sealed file never changes. A file with a block
 from every producer seals itself, and if that's done before its merger hears which attempts were
@@ -119,7 +127,9 @@ many reads are saved.
 
 **Checked on every run.** Every reader has a total, which equals a direct sum of the accepted attempts
 from the viewing log, with any scripted minutes. The program panics if not. The check itself is only
-tested. At every event, it also checks that the simulated clock hasn't reached its end.
+tested. Before a report, it also checks that each reader has the same total in both runs, and panics if
+not. An audit has only one run, so it skips that. At every event, it checks that the simulated clock
+hasn't reached its end.
 
 **Proved of each node,** for any messages in any order, as long as it doesn't panic:
 - Worker
@@ -165,8 +175,8 @@ eight counts add up to the blocks in that record, and `merged` counts just those
 that the record is complete before it makes a row, so a row adds up to the number of accepted attempts.
 
 **Proved of the command:** the options, once they've been read, go into the job's settings unchanged.
-No report or audit is made from a run whose totals haven't passed the check above. `--trace` prints as
-the job runs, so it comes before the check.
+No report or audit is made from a run whose totals haven't passed the check against the log, and no
+report from two runs whose totals differ. `--trace` prints as the job runs, so it comes before the checks.
 
 **Only tested,** on whole jobs with generated sizes, faults and scripts, on fixed jobs, or on each part
 alone:
@@ -179,8 +189,9 @@ alone:
   even with every merger down;
 - that `--sweep` reaches each file that's sealed on request. A file that seals itself can be missed,
   if it fills before the last attempt is accepted, or if messages are lost or late;
-- that a sweep changes no push, write or crash before the first reader starts. After that it can, even
-  in a file that's still open;
+- that a job accepts the same attempts, and has the same totals, with mergers as without;
+- that a sweep changes no push's arrival, nor whether it's taken unless its merger has crashed since the
+  first reader started, and that it changes no write or crash before that start;
 - which worker and merger each task uses, and how the log and the faults follow from the seed;
 - the simulated network, disks and crashes;
 - how a script is read or refused, and that its pushes and crashes happen as it says;

@@ -206,6 +206,7 @@ fn compare_runs(options: Options, scenario: Scenario) {
   unmerged =
     simulation.run(Scenario { ..scenario, job: Job { ..scenario.job, mergers: 0 } }, (_, _) => {})
   check_totals(unmerged, scenario)
+  if merged.totals != unmerged.totals { panic("merging changed a total") }
 
   if options.by_reader { Console.print(report.by_reader(merged)) }
   Console.print(report.summary(merged, unmerged))

@@ -10,29 +10,29 @@ fn with_tool(scene: fn()) { scenarios.run(main, autostart: false, scene) }
 test "the whole report, for a job with a superseded attempt and a leftover" with scenarios {
   expected = """
     Reader  Minutes  Blocks from chunks  Originals  Chunks bypassed
-         0    4,570                   8          4                1
-         1    4,333                   7          5                1
+         0    3,611                   7          5                1
+         1    4,318                   8          4                1
 
     Attempts  12 accepted, 1 superseded
-    Messages  98 sent, 2 lost, 0 duplicated, 1 late
-    Pushes    23 merged, 1 repeated, 1 too late, 0 lost in crashes
+    Messages  102 sent, 4 lost, 3 duplicated, 0 late
+    Pushes    23 merged, 2 repeated, 1 too late, 0 lost in crashes
     Mergers   0 crashes
     Files     2 sealed, 0 given up on
     Chunks    4 usable, 2 bypassed
     Blocks    15 from chunks, 9 from originals
 
                  Without merging  With merging
-    Disk reads                25            13
+    Disk reads                25            14
     Disk writes               12            19
-    Disk time             0.30 s        0.26 s
-    Job time              8.64 s        8.62 s
+    Disk time             0.30 s        0.27 s
+    Job time              8.52 s        9.52 s
 
-    Viewing minutes: 8,903
-    Disk reads saved: 12 (48.0%)
+    Viewing minutes: 7,929
+    Disk reads saved: 11 (44.0%)
 
     """
   with_tool(() => {
-    expect run_command("{small_job} --task-failures 10 --loss 5 --seed 3 --by-reader")
+    expect run_command("{small_job} --task-failures 10 --loss 5 --seed 185 --by-reader")
       == CommandResult { stdout: expected }
   })
 }
@@ -45,19 +45,19 @@ test "with no faults, 24 reads of blocks become 6 reads of chunks" with scenario
 }
 
 test "a trace shows a spoiled chunk being bypassed, and then the usual report" with scenarios {
-  options = "--producers 4 --readers 1 --chunk-size 2 --task-failures 20 --seed 2"
+  options = "--producers 4 --readers 1 --chunk-size 2 --task-failures 20 --seed 23"
   with_tool(() => {
     traced = run_command("{options} --trace").stdout
     expect traced.ends_with("\n\n" + run_command(options).stdout)
     expect not traced.contains("fetch chunk 0")
     for line in [
-      "   1.8766  worker 3 > merger 0: push 3.0 to file 0",
-      "   2.6429  merger 0 > coordinator: sealed file 0 [0.0 3.0][2.0 1.0]",
-      "   7.9828  coordinator > reader 0: count [0.0 1.0 2.0 3.1]",
-      "   7.9913  merger 0 > reader 0: chunk 1 [2.0 1.0]",
-      "   7.9948  worker 0 > reader 0: original 0.0",
-      "   7.9948  worker 4 > reader 0: original 3.1",
-      "   7.9967  reader 0 > coordinator: total of 1043 minutes",
+      "   1.4502  worker 3 > merger 0: push 3.0 to file 0",
+      "   2.9951  merger 0 > coordinator: sealed file 0 [2.0 3.0][0.0 1.0]",
+      "   7.2393  coordinator > reader 0: count [0.0 1.0 2.0 3.1]",
+      "   7.2478  merger 0 > reader 0: chunk 1 [0.0 1.0]",
+      "   7.2521  worker 2 > reader 0: original 2.0",
+      "   7.2523  worker 4 > reader 0: original 3.1",
+      "   7.2553  reader 0 > coordinator: total of 916 minutes",
     ] {
       expect traced.lines().has(line)
     }
@@ -88,8 +88,8 @@ test "a file counts as sealed even if its announcements are lost" with scenarios
   with_tool(() => {
     lines = run_command("--producers 2 --readers 1 --loss 60 --trace").stdout.lines()
     expect lines.filter(line => line.contains("sealed file")) == [
-      "  18.1378  merger 0 > coordinator: sealed file 0 [1.2] (lost)",
-      "  20.1295  merger 0 > coordinator: sealed file 0 [1.2] (lost)",
+      "  18.1386  merger 0 > coordinator: sealed file 0 [0.1] (lost)",
+      "  19.1301  merger 0 > coordinator: sealed file 0 [0.1] (lost)",
     ]
     expect lines.any(line => line.starts_with("Files     1 sealed,"))
   })
@@ -263,9 +263,9 @@ test "scripted pushes are traced and counted like any others" with scenarios {
     lines = replay("--producers 1 --readers 3 --trace", text).stdout.lines()
     expect lines.filter(line => line.contains("push")) == [
       "   1.0019  worker 0 > merger 0: push 0.0 to file 0 (lost)",
-      "   1.0045  worker 0 > merger 2: push 0.0 to file 2",
-      "   1.2545  worker 0 > merger 2: push 0.0 to file 2",
-      "   1.5035  worker 0 > merger 1: push 0.0 to file 1",
+      "   1.0044  worker 0 > merger 2: push 0.0 to file 2",
+      "   1.2544  worker 0 > merger 2: push 0.0 to file 2",
+      "   1.5029  worker 0 > merger 1: push 0.0 to file 1",
     ]
     expect lines.any(line => line.ends_with(" sent, 1 lost, 1 duplicated, 1 late"))
   })
@@ -482,19 +482,36 @@ test "an audit shows a merger that died before its seal, one that died after, an
   })
 }
 
+const drawn_job = "--producers 200 --readers 3 --mergers 2 --chunk-size 8 --seal-wait 0s"
+  + " --loss 1 --late 20 --task-failures 3"
+
 test "an audit needs no script" with scenarios {
-  options = "--seed 1099 --producers 200 --readers 3 --mergers 2 --chunk-size 8 --seal-wait 0s"
-    + " --loss 1 --late 20 --task-failures 3 --crash-rate 200 --downtime 5ms --audit"
   expected = """
     {audit_header}
-    0,59763,161,0,5,27,0,1,0,6
-    1,60839,126,0,10,54,2,5,0,3
-    2,61924,168,0,4,20,0,0,1,7
-    all,182526,455,0,19,101,2,6,1,16
+    0,57544,168,0,3,21,1,0,0,7
+    1,63295,168,0,3,21,0,3,1,4
+    2,62520,168,0,3,21,0,4,1,3
+    all,183359,504,0,9,63,1,7,2,14
 
     """
   with_tool(() => {
-    expect run_command(options) == CommandResult { stdout: expected }
+    expect run_command("{drawn_job} --seed 325 --crash-rate 200 --downtime 5ms --audit")
+      == CommandResult { stdout: expected }
+  })
+}
+
+test "with every merger down, every block is under no_list" with scenarios {
+  expected = """
+    {audit_header}
+    0,59719,0,200,0,0,0,0,0,0
+    1,60818,0,200,0,0,0,0,0,0
+    2,61896,0,200,0,0,0,0,0,0
+    all,182433,0,600,0,0,0,0,0,0
+
+    """
+  with_tool(() => {
+    expect run_command("{drawn_job} --seed 1099 --crash-rate 1e9 --downtime 24h --audit")
+      == CommandResult { stdout: expected }
   })
 }
 
@@ -831,8 +848,7 @@ test "a job with network faults has one total, with no mergers or with dead ones
   })
 }
 
-test "a push that races a request for a seal fares the same with --sweep and without"
-    with scenarios {
+test "a job with late messages has the same pushes with --sweep and without" with scenarios {
   options = "--producers 4 --readers 3 --chunk-size 2 --task-failures 20 --late 30 --seed 2455"
   with_tool(() => {
     pushes = ["", " --sweep"].map(sweep => {

@@ -1,9 +1,12 @@
 // The simulated network, which may lose, repeat or hold up any message.
 import random
-import ./protocol { Node }
+import ./blocks { ReaderId }
+import ./protocol { Message, Node }
 import ./script { PushFault }
 import ./workload { Percent, PercentBelow100, Stream }
 
+const near_latency = 100us
+const far_latency = 1ms
 const longest_holdup = 5s
 
 pub data NetworkFaults {
@@ -14,56 +17,70 @@ pub data NetworkFaults {
 
 pub data Traffic { sent: Int = 0, lost: Int = 0, duplicated: Int = 0, late: Int = 0 }
 
+// The messages in a lane draw their faults in turn from its own random stream, so they disturb no
+// other lane's.
+type Lane =
+  // All that a job without mergers sends. This lane alone decides which attempts are accepted.
+  | job
+  // These are the same with a sweep as without, even after the readers start.
+  | pushes
+  // One file's seal and chunks. A sweep changes only what's sent once that file is sealed.
+  | file(ReaderId)
+  | sweeps
+
+fn lane_of(message: Message) -> Lane {
+  match message {
+    :to_merger(_, :push(_)) => :pushes
+    :to_merger(_, :sweep_for(_)) | :to_coordinator(:ask_accepted(_)) => :sweeps
+    :to_merger(_, :seal(reader, _) | :fetch_chunk(reader, _))
+      | :to_coordinator(:sealed(reader, _))
+      | :to_reader(reader, :chunk(_, _)) => :file(reader)
+    else => :job
+  }
+}
+
 pub type Network {
   faults: NetworkFaults,
-  rng: random.Rng,
+  job_rng: random.Rng,
+  push_rng: random.Rng,
+  file_rngs: List<random.Rng>,  // indexed by reader
   sweep_rng: random.Rng,
   pub readonly traffic: Traffic = Traffic {},
 }
 
-pub fn Network.new(seed: Int, faults: NetworkFaults) -> Network {
-  Network { faults, rng: Stream.network.rng(seed), sweep_rng: Stream.sweeps.rng(seed) }
+pub fn Network.new(seed: Int, faults: NetworkFaults, readers: Size) -> Network {
+  var files = Stream.files.rng(seed)
+  file_seed = files.next()
+  Network {
+    faults,
+    job_rng: Stream.network.rng(seed),
+    push_rng: Stream.pushes.rng(seed),
+    file_rngs: List.filled_by(readers, reader => random.stream(file_seed, reader)),
+    sweep_rng: Stream.sweeps.rng(seed),
+  }
 }
 
 // Returns how long each copy of a message takes to arrive. There are no copies if it's lost.
-pub fn Network.transmit(edit self, sender: Node, recipient: Node) -> List<Duration> {
-  @traffic.sent += 1
-  if @happens(@faults.loss) { return [] }
-
-  var delays: List<Duration> = [@delay(sender, recipient)]
-  if @happens(@faults.duplicates) {
-    @traffic.duplicated += 1
-    delays.push(@delay(sender, recipient))
+pub fn Network.transmit(edit self, sender: Node, message: Message) -> List<Duration> {
+  edit rng = match lane_of(message) {
+    :job => @job_rng
+    :pushes => @push_rng
+    :file(reader) => @file_rngs[reader]
+    :sweeps => @sweep_rng
   }
 
-  delays
-}
-
-// Like `transmit`, for a message that only a sweep needs. Its faults come from a stream of their
-// own, so that the other messages keep theirs.
-pub fn Network.transmit_for_sweep(edit self, sender: Node, recipient: Node) -> List<Duration> {
-  swap(edit @rng, edit @sweep_rng)
-  delays = @transmit(sender, recipient)
-  swap(edit @rng, edit @sweep_rng)
-  delays
+  latency = if are_near(sender, message.recipient()) { near_latency } else { far_latency }
+  @faults.draw_delays(latency, edit rng, edit @traffic)
 }
 
 // Like `transmit`, for a push whose fault a script gives. None of the rates applies to it.
-pub fn Network.transmit_scripted(
-  edit self,
-  sender: Node,
-  recipient: Node,
-  fault: PushFault,
-) -> List<Duration> {
-  var healthy = Network { ..self, faults: NetworkFaults {} }
-  usual = healthy.transmit(sender, recipient)[0]
+pub fn Network.transmit_scripted(edit self, fault: PushFault) -> List<Duration> {
+  var rng = copy @push_rng, uncounted = Traffic {}
+  usual = NetworkFaults {}.draw_delays(far_latency, edit rng, edit @traffic)[0]
 
-  // Its random faults are drawn and dropped, so that the messages after it keep theirs.
-  var unscripted = copy self
-  _ = unscripted.transmit(sender, recipient)
-  @rng = unscripted.rng
+  // Its random faults are drawn and dropped, so that the pushes after it keep theirs.
+  _ = @faults.draw_delays(far_latency, edit @push_rng, edit uncounted)
 
-  @traffic.sent += 1
   match fault {
     :lose => []
     :delay(extra) => {
@@ -80,13 +97,35 @@ pub fn Network.transmit_scripted(
 // `transmit` doesn't count losses, since a copy can still be lost as it arrives.
 pub fn Network.count_loss(edit self) { @traffic.lost += 1 }
 
-fn Network.delay(edit self, sender: Node, recipient: Node) -> Duration {
-  latency = if are_near(sender, recipient) { 100us } else { 1ms }
-  usual = latency + @up_to(latency * 2)
-  if not @happens(@faults.late) { return usual }
+fn NetworkFaults.draw_delays(
+  self,
+  latency: Duration,
+  edit rng: random.Rng,
+  edit traffic: Traffic,
+) -> List<Duration> {
+  traffic.sent += 1
+  if happens(@loss, edit rng) { return [] }
 
-  @traffic.late += 1
-  usual + @up_to(longest_holdup)
+  var delays: List<Duration> = [@draw_delay(latency, edit rng, edit traffic)]
+  if happens(@duplicates, edit rng) {
+    traffic.duplicated += 1
+    delays.push(@draw_delay(latency, edit rng, edit traffic))
+  }
+
+  delays
+}
+
+fn NetworkFaults.draw_delay(
+  self,
+  latency: Duration,
+  edit rng: random.Rng,
+  edit traffic: Traffic,
+) -> Duration {
+  usual = latency + up_to(latency * 2, edit rng)
+  if not happens(@late, edit rng) { return usual }
+
+  traffic.late += 1
+  usual + up_to(longest_holdup, edit rng)
 }
 
 // A reader shares a rack with its merger, which is the only one that it talks to.
@@ -94,53 +133,6 @@ fn are_near(one: Node, other: Node) -> Bool {
   (one, other) is (:reader(_), :merger(_)) | (:merger(_), :reader(_))
 }
 
-fn Network.happens(edit self, percent: F64) -> Bool { @rng.chance(percent / 100.0) }
+fn happens(percent: F64, edit rng: random.Rng) -> Bool { rng.chance(percent / 100.0) }
 
-fn Network.up_to(edit self, limit: Duration) -> Duration { 1us * @rng.between(0, limit.micros()) }
-
-test "a healthy network delivers once, and fastest between a reader and its merger" (seed: Int) {
-  var network = Network(seed, NetworkFaults {})
-  expect network.transmit(:merger(0), :reader(0)) is [near] and 100us <= near <= 300us
-  expect network.transmit(:worker(0), :reader(0)) is [far] and 1ms <= far <= 3ms
-}
-
-test "faults happen about as often as they're asked to" {
-  var network = Network(1, NetworkFaults { loss: 20.0, duplicates: 50.0, late: 10.0 })
-  delays = List.filled_by(10_000, _ => network.transmit(:worker(0), :merger(0)))
-  expect delays.count(copies => copies.size == 2) == network.traffic.duplicated
-  expect 1_800 < delays.count(copies => copies.size == 0) < 2_200
-  expect 3_800 < network.traffic.duplicated < 4_200
-  expect delays.sum(copies => copies.count(delay => delay > 3ms)) == network.traffic.late
-  expect 1_050 < delays.sum(copies => copies.count(delay => delay > 3ms)) < 1_350
-}
-
-test "a scripted push has just its own fault, and disturbs no other message" (seed: Int) {
-  usual = Network(seed, NetworkFaults {}).transmit(:worker(0), :merger(0))[0]
-  cases: List<(PushFault, List<Duration>, Traffic)> = [
-    (:lose, [], Traffic { sent: 1 }),
-    (:delay(1h), [usual + 1h], Traffic { sent: 1, late: 1 }),
-    (:repeat(1h), [usual, usual + 1h], Traffic { sent: 1, duplicated: 1 }),
-  ]
-  for (fault, delays, traffic) in cases {
-    faults = NetworkFaults { loss: 40.0, duplicates: 50.0, late: 50.0 }
-    var scripted = Network(seed, faults), plain = Network(seed, faults)
-    expect scripted.transmit_scripted(:worker(0), :merger(0), fault) == delays
-    expect scripted.traffic == traffic
-
-    _ = plain.transmit(:worker(0), :merger(0))
-    for _ in 0..4 {
-      expect scripted.transmit(:worker(0), :merger(0)) == plain.transmit(:worker(0), :merger(0))
-    }
-  }
-}
-
-test "a sweep's messages meet the same faults, and disturb no other message" {
-  faults = NetworkFaults { loss: 20.0, duplicates: 50.0, late: 10.0 }
-  var sweeping = Network(1, faults), plain = Network(1, faults), lost = 0
-  for _ in 0..1_000 {
-    if sweeping.transmit_for_sweep(:coordinator, :merger(0)).is_empty() { lost += 1 }
-    expect sweeping.transmit(:worker(0), :merger(0)) == plain.transmit(:worker(0), :merger(0))
-  }
-
-  expect 150 < lost < 250 and sweeping.traffic.sent == 2_000
-}
+fn up_to(limit: Duration, edit rng: random.Rng) -> Duration { 1us * rng.between(0, limit.micros()) }

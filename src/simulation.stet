@@ -98,7 +98,7 @@ fn Cluster.new(scenario: Scenario) -> Cluster {
     mergers: List.filled_by(job.mergers, id => Merger(id, job)),
     readers: List.filled_by(job.readers, id => Reader(id, job)),
     script: scenario.workload.script,
-    network: Network(scenario.workload.seed, scenario.faults),
+    network: Network(scenario.workload.seed, scenario.faults, job.readers),
     crashes: scenario.crashes,
     crash_rng: Stream.crashes.rng(scenario.workload.seed),
   }
@@ -184,11 +184,9 @@ fn Cluster.perform(edit self, node: Node, take action: Action) {
 fn Cluster.send(edit self, sender: Node, message: Message) {
   delays = if message is :to_merger(_, :push(block))
       and @script.pushes.get((block.attempt, block.reader)) is some(fault) {
-    @network.transmit_scripted(sender, message.recipient(), fault)
-  } else if message is :to_merger(_, :sweep_for(_)) | :to_coordinator(:ask_accepted(_)) {
-    @network.transmit_for_sweep(sender, message.recipient())
+    @network.transmit_scripted(fault)
   } else {
-    @network.transmit(sender, message.recipient())
+    @network.transmit(sender, message)
   }
 
   if delays.is_empty() { @schedule(0s, :loss(sender, message)) }

@@ -795,7 +795,7 @@ test "a sweep changes no push's time or fate on busy jobs, where readers start b
   var compared = List<PushFate>()
   for seed in 0..30 {
     compared.append(check_same_pushes(Scenario {
-      job: Job { ..small_job, producers: 8, readers: 24, mergers: 3, chunk_size: 2, seal_wait: 0s },
+      job: Job { ..small_job, producers: 8, readers: 48, mergers: 3, chunk_size: 2, seal_wait: 0s },
       workload: Workload { seed, stragglers: 30.0, task_failures: 20.0 },
       faults: NetworkFaults { loss: 20.0, duplicates: 20.0, late: 40.0 },
       crashes: Crashes { per_hour, downtime: 10ms },

@@ -10,7 +10,7 @@ pub type Percent = F64 where 0.0 <= it <= 100.0, "has to be from 0 to 100"
 pub type PercentBelow100 = F64 where 0.0 <= it < 100.0, "has to be at least 0 and less than 100"
 
 // Each use of randomness has its own stream, so that changing one doesn't disturb the others.
-pub type Stream = log | attempts | network | crashes | sweeps
+pub type Stream = log | attempts | network | crashes | sweeps | pushes | files
 
 pub fn Stream.rng(self, seed: Int) -> random.Rng { random.stream(seed, Int(self)) }
 

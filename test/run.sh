@@ -22,23 +22,27 @@ expect_line first 'Disk reads saved: .* \(8[0-9].[0-9]%\)'
 
 # README.md shows this report, so change them together.
 diff - first <<'END'
-Attempts  2,000 accepted, 46 superseded
-Messages  277,857 sent, 5,611 lost, 2,776 duplicated, 2,859 late
-Pushes    194,017 merged, 5,614 repeated, 2 too late, 958 lost in crashes
+Attempts  2,000 accepted, 52 superseded
+Messages  276,821 sent, 5,535 lost, 2,672 duplicated, 2,836 late
+Pushes    194,006 merged, 5,339 repeated, 1 too late, 1,112 lost in crashes
 Mergers   9 crashes
 Files     100 sealed, 0 given up on
-Chunks    5,470 usable, 649 bypassed
-Blocks    173,283 from chunks, 26,717 from originals
+Chunks    5,492 usable, 633 bypassed
+Blocks    173,828 from chunks, 26,172 from originals
 
              Without merging  With merging
-Disk reads           204,388        32,907
-Disk writes            2,028         8,161
-Disk time          1667.62 s      352.59 s
-Job time            167.82 s       90.10 s
+Disk reads           204,388        32,392
+Disk writes            2,028         8,155
+Disk time          1667.62 s      348.41 s
+Job time            167.82 s       91.87 s
 
-Viewing minutes: 60,271,617
-Disk reads saved: 171,481 (83.9%)
+Viewing minutes: 60,283,905
+Disk reads saved: 171,996 (84.2%)
 END
+
+# It has the same total with no mergers.
+"$PROGRAM" --mergers 0 > unmerged
+expect_line unmerged 'Viewing minutes: 60,283,905'
 
 # If the mergers all die at once, the job finishes on the originals.
 "$PROGRAM" --crash-rate 1e9 --downtime 24h > dead
@@ -46,15 +50,15 @@ expect_line dead 'Blocks +0 from chunks, 200,000 from originals'
 
 # The default job's audit has its report's minutes and blocks. README.md shows this row.
 "$PROGRAM" --audit > audit
-expect_line audit 'all,60271617,173283,0,651,20083,0,991,2,4990'
+expect_line audit 'all,60283905,173828,0,634,19544,0,944,0,5050'
 
-# A sweep wins back those 20,083 bypassed blocks, with the same pushes and writes, as README.md says.
+# A sweep wins back those 19,544 bypassed blocks, with the same pushes and writes, as README.md says.
 "$PROGRAM" --sweep --audit > swept_audit
-expect_line swept_audit 'all,60271617,193366,0,651,0,0,991,2,4990'
+expect_line swept_audit 'all,60283905,193372,0,634,0,0,944,0,5050'
 "$PROGRAM" --sweep > swept
 expect_line swept "$(grep '^Pushes' first)"
-expect_line swept 'Disk writes +2,028 +8,161'
-expect_line swept 'Disk reads saved: 191,404 \(93.6%\)'
+expect_line swept 'Disk writes +2,028 +8,155'
+expect_line swept 'Disk reads saved: 191,427 \(93.7%\)'
 
 # Two long files, with about half of their blocks to sweep out.
 "$PROGRAM" --producers 100000 --readers 2 --workers 100 --task-failures 50 --sweep > long
