@@ -861,3 +861,13 @@ test "a job with late messages has the same pushes with --sweep and without" wit
     expect pushes[0].contains("push 2.1 to file 1") and pushes[1] == pushes[0]
   })
 }
+
+test "a second --script is refused" with scenarios {
+  with_tool(() => {
+    write_file("a.txt", "minutes 0.0 100\n")
+    write_file("b.txt", "minutes 1.0 7\n")
+    refusal = run_command("--producers 2 --readers 1 --script a.txt --script b.txt --trace")
+    expect refusal.exit_code == 2 and refusal.stdout == ""
+    expect refusal.stderr.starts_with("premerge: --script")
+  })
+}
