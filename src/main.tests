@@ -871,3 +871,28 @@ test "a second --script is refused" with scenarios {
     expect refusal.stderr.starts_with("premerge: --script")
   })
 }
+
+// One way to put a script on the command line. Its file has the minutes of that producer.
+data GivenScript { producer: Int where 0 <= it <= 2, is_joined: Bool, repeats_an_option: Bool }
+
+test "one script is replayed, and more are refused, however they're given" (
+  given: List<GivenScript>,
+) with scenarios {
+  with_tool(() => {
+    var options = "--producers 3 --readers 1 --audit"
+    for script in given {
+      write_file("{script.producer}.txt", "minutes {script.producer}.0 1000000\n")
+      options.add(" --script{if script.is_joined { "=" } else { " " }}{script.producer}.txt")
+      if script.repeats_an_option { options.add(" --readers 2 --readers 1") }
+    }
+
+    ran = run_command(options)
+    if given.size > 1 {
+      expect ran.exit_code == 2 and ran.stdout == "" and ran.stderr.contains("--script")
+    } else {
+      expect ran.exit_code == 0 and ran.stdout.lines().size == 3
+      expect ran.stdout.lines()[2].split(',').get(1)?.to_int() is some(minutes)
+        and minutes / 1_000_000 == given.size
+    }
+  })
+}
