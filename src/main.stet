@@ -165,8 +165,18 @@ claim before report.summary(merged, unmerged) {
 // The report gives one total for both of its runs.
 claim before report.summary(merged, unmerged) { merged.totals == unmerged.totals }
 
+// `cli.read` keeps only an option's last value, and its help would offer to repeat a List. In a
+// command line that it has accepted, no value or operand looks like an option.
+fn scripts_given() -> Size {
+  Env.args().count(word => word == "--script" or word.starts_with("--script="))
+}
+
 fn main() -> u8 {
   options = cli.read<Options>("premerge") catch e { return cli.report(e) }
+  if scripts_given() > 1 {
+    return cli.report(cli.invalid("premerge", "--script can only be given once"))
+  }
+
   scenario = load_scenario(options) catch e {
     return match e {
       io.Error(reason) => io.report(2, "premerge: can't read the script: {reason}")
