@@ -896,3 +896,27 @@ test "one script is replayed, and more are refused, however they're given" (
     }
   })
 }
+
+test "a CR with no LF after it is refused, even in a comment" with scenarios {
+  (text, line) = each(
+    ("# Tuesday\rminutes 0.0 100\rtakes 0.0 1s\r", 1),
+    ("minutes 0.0 100\r\n\r\ntakes 0.0 1s # quick\rminutes 1.0 7\r\nlose 9.0 to 0\r\n", 3),
+  )
+  with_tool(() => {
+    expect replay("--producers {each(1, 2)} --readers 1 {each("--audit", "--trace")}", text)
+      == CommandResult {
+        exit_code: 2,
+        stderr: "premerge: line {line} of the script: there's a CR that isn't followed by LF\n",
+      }
+  })
+}
+
+test "a script's lines may end in LF or CR LF, and its last in neither" with scenarios {
+  text = "# Café\toutage\r\nminutes 0.0 100\r\n\r\ntakes 0.0 1s # quick\r\nminutes 1.0 7\n"
+    + "takes 1.0 2s\r\nlose 1.0 to 0 # the last line has no end"
+  with_tool(() => {
+    expect replay("--producers 2 --readers 1 --audit", text) == CommandResult {
+      stdout: "{audit_header}\n0,107,1,0,0,0,0,1,0,0\nall,107,1,0,0,0,0,1,0,0\n",
+    }
+  })
+}
