@@ -75,3 +75,36 @@ test "the first bad line is the one that's named, counting every line" {
 test "no word makes the parser panic" (word: Text) {
   _ = complaint(each("{word}", "takes {word} 1s", "takes 3.1 {word}", "dies 3.{word} after {word}"))
 }
+
+table Ending | chars: Str {
+  lf         | "\n"
+  cr_lf      | "\r\n"
+  cr         | "\r"
+  cr_cr_lf   | "\r\r\n"
+  lf_cr      | "\n\r"
+}
+
+// A line as its writer sees it, in an editor that takes any of those endings.
+data WrittenLine { has_instruction: Bool, has_comment: Bool, ending: Ending }
+
+test "each instruction is read, or the script is refused at its first bare CR" (
+  lines: List<WrittenLine>,
+  is_last_ended: Bool,
+) {
+  var text = "", written = Script()
+  for number, line in lines {
+    if line.has_instruction {
+      text.add("takes 0.{number} 1s")
+      written.add(:takes(Attempt { producer: 0, number }, 1s))
+    }
+
+    if line.has_comment { text.add("# why") }
+    if is_last_ended or number < lines.size - 1 { text.add(line.ending.chars) }
+  }
+
+  match text.replace("\r\n", "\n").cut('\r') {
+    (_, none) => expect parse(text, small_job) == written
+    (before, some(_)) =>
+      expect complaint(text) == "{before.count("\n") + 1}: there's a CR that isn't followed by LF"
+  }
+}
