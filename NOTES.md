@@ -23,6 +23,7 @@
     that it has with `--mergers 0`, whatever is lost, late or crashed, and even in a tie.
 11. Until either run ends, each push arrives at the same time with `--sweep` as without. It's taken in
     both runs or refused in both, unless its merger has crashed since the first reader started.
+12. Every instruction that's given in a script is either read or refused.
 
 ## Other rules
 - Two attempts of one producer may differ. Unless a script says otherwise they always do, since a
@@ -66,7 +67,8 @@
 - `--loss` and `--task-failures` have to be below 100, or the job could never finish. A bad option
   exits with 2.
 - A script's numbers are plain digits, with no sign, and its words are in lower case. An attempt's
-  number is out of range above 2^56. Lines may end in CR LF, and a comment may hold any bytes.
+  number is out of range above 2^56. A comment runs to the next LF, and may hold any bytes but a bare
+  CR. A line that has one is refused for that, whatever else is wrong with it.
 - A line settles only what it says. An attempt with a `takes` never straggles, but may still die at
   the rate that's given. No rate applies to a scripted push, though it can find its merger down.
 - A `delay` counts as late even if it's by 0s. A scripted crash ignores `--downtime`. One that's for 0s

@@ -60,8 +60,11 @@ that never happens does nothing. The run without mergers follows `minutes`, `tak
 
 The command exits with 2 and names the first line that's malformed, is out of range for the job, or
 clashes with an earlier one. A clash is a second `minutes`, `takes` or `dies` for an attempt, a second
-instruction for a push, or crashes of a merger that overlap or touch. A second `--script` is refused
-too, even for the same file. Any other option that's repeated keeps its last value.
+instruction for a push, or crashes of a merger that overlap or touch. Lines end in LF or CR LF. Any
+other CR makes its line malformed, even in a comment.
+
+A second `--script` is refused too, even for the same file. Any other option that's repeated keeps its
+last value.
 
 ## Accounting for every block
 

@@ -24,6 +24,11 @@ const separators = ascii_set(" \t")
 pub fn parse(text: Str, job: Job) -> Script {
   var script = Script()
   for index, line in text.lines() {
+    // A bare CR may be meant to end the line, and a comment would swallow what follows it.
+    if line.has('\r') {
+      fail BadLine { number: index + 1, problem: "there's a CR that isn't followed by LF" }
+    }
+
     words = line.cut('#').0.split_in(separators).filter(word => not word.is_empty())
     if words.is_empty() { continue }
 
