@@ -1,11 +1,7 @@
 # Notes
 
 ## Open questions
-- Should `--sweep` reach a file that's already sealed? A file with a block from every producer seals
-  itself, often before the last attempt is accepted. Sweeping it then would break rule 3, so it's
-  left as it is, and its spoiled chunks are bypassed. That's common when no push is lost, as with a
-  script or `--loss 0`. To sweep such files, their seals would have to wait for the last producer,
-  which changes what a crash erases and which pushes are taken.
+None.
 
 ## Rules that must always hold
 1. Nothing counts twice and nothing is left out: a reader's total is the sum of exactly one block
@@ -31,8 +27,7 @@
 - Only mergers crash. An attempt can die before it reports, but the coordinator, the readers and the
   workers' disks never fail.
 - Minutes that no script gives come from the seed.
-- A busy merger gets 5 s to answer, like a dead one, since merging mustn't hold the job up. So a
-  backlog of writes can waste all the merging, as with `--mergers 1 --chunk-size 8 --crash-rate 0`.
+- A busy merger gets 5 s to answer, like a dead one, since merging mustn't hold the job up.
 - Sizes and waits have no limits. Too large a job runs out of memory. Every crash is simulated, even
   while nothing else happens, so at the default rates a century of `--seal-wait` takes about 20 s.
 - Each reader totals one title. Reader `r` uses merger `r % mergers`, and attempt `n` of producer `p`
@@ -81,8 +76,8 @@
   which attempts are accepted. So its pushes, its writes and any crash before then go as without it.
 - The coordinator tells every merger the accepted attempts once it has them all, and again in each
   request for a seal. A crash makes a merger forget them. If it doesn't know them when a file becomes
-  complete, it asks once, and the seal doesn't wait for the answer. So a complete file also stays
-  unswept if those messages are lost or late. A file that's sealed on request is always swept.
+  complete, it asks once, and the seal doesn't wait for the answer. A file that's sealed on request is
+  always swept.
 - The sweep's own messages are traced and counted, and meet the same fault rates.
 - The network draws its faults from separate random streams: one for pushes, one for each file's seal
   and chunks, one for the sweep's own messages, and one for all the rest. So two runs of a seed, with

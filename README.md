@@ -42,6 +42,11 @@ The same options always give the same run. `--help` lists the sizes and fault ra
 The last one prints every message of a small job in which a chunk is bypassed. There, `3.1` is
 producer 3's attempt 1. Ten million blocks take about 40 seconds and 1.4 GB.
 
+**A busy merger counts as dead,** so a backlog of writes can waste all the merging. With no faults at
+all, `--workers 100 --readers 400` saves nothing, and its audit only says `no_list`. More mergers, larger
+chunks or a longer wait cure that: `--mergers 20`, `--chunk-size 64` and `--seal-wait 10s` each save over
+96% of that job's reads.
+
 ## Replaying an incident
 
 `--script FILE` gives a job your own minutes and faults, one instruction to a line, in any order:
@@ -107,9 +112,11 @@ the same time in both, and is taken in both or refused in both. **The one except
 may take different pushes once it has crashed after the first reader started. Readers fetch other
 chunks after a sweep, so the crash may find other writes unfinished.
 
-**A file that's already sealed isn't swept,** because a sealed file never changes. A file with a block
-from every producer seals itself, and if that's done before its merger hears which attempts were
-accepted, its spoiled chunks are bypassed as usual. That's common when no push is lost.
+**A sealed file is never swept,** because a sealed file never changes. A file with a block from every
+producer seals itself, and doesn't wait for the sweep's messages, even if they're lost. If it's sealed
+before its merger hears which attempts were accepted, its spoiled chunks are bypassed as usual. That's
+common when no push is lost. It also happens at the default rates in smaller jobs:
+`--producers 200 --sweep` bypasses 64 chunks.
 
 ## The nodes
 
@@ -198,7 +205,8 @@ alone:
   first reader started, and that it changes no write or crash before that start;
 - which worker and merger each task uses, and how the log and the faults follow from the seed;
 - the simulated network, disks and crashes;
-- how a script is read or refused, and that its pushes and crashes happen as it says;
+- how a script is read or refused, that none of its instructions is dropped, and that its pushes and
+  crashes happen as it says;
 - that the audit records the blocks that the reader really consumes, which cause each original is
   under (swept ones too), and that a run is the same with the audit as without;
 - that the command reads its options, fills in their defaults and runs that job, its trace, and the

@@ -574,6 +574,25 @@ test "a file that sealed itself before the last attempt was accepted isn't swept
   })
 }
 
+test "a file that sealed itself too early for a sweep has its spoiled chunk bypassed"
+    with scenarios {
+  text = """
+    # The file is complete, and sealed, before 1.1 is accepted.
+    minutes 0.0 1
+    minutes 1.0 9000
+    minutes 1.1 20
+    minutes 2.0 300
+    minutes 3.0 4000
+    {dead_attempt}
+    """
+  with_tool(() => {
+    expect replay("{sweep_job} --by-reader --audit", text) == tables(
+      ["     0    4,321                   1          3                1"],
+      ["0,4321,1,0,1,2,0,0,0,0", "all,4321,1,0,1,2,0,0,0,0"],
+    )
+  })
+}
+
 test "a file that fills while its seal is awaited is swept, even if its merger missed the news"
     with scenarios {
   crash = each("", "crash 0 at 5s for 1200ms", "crash 0 at 6200ms for 100ms")

@@ -60,6 +60,19 @@ expect_line swept "$(grep '^Pushes' first)"
 expect_line swept 'Disk writes +2,028 +8,155'
 expect_line swept 'Disk reads saved: 191,427 \(93.7%\)'
 
+# README.md warns that a smaller job's files can seal themselves before a sweep.
+"$PROGRAM" --producers 200 --sweep > small
+expect_line small 'Chunks +628 usable, 64 bypassed'
+
+# It also warns that a busy merger counts as dead, and gives three cures.
+: > no_faults
+"$PROGRAM" --workers 100 --readers 400 --script no_faults --audit > busy
+expect_line busy 'all,[0-9]+,0,800000,0,0,0,0,0,0'
+for cure in --mergers=20 --chunk-size=64 --seal-wait=10s; do
+  "$PROGRAM" --workers 100 --readers 400 --script no_faults "$cure" --audit > cured
+  expect_line cured 'all,[0-9]+,800000,0,0,0,0,0,0,0'
+done
+
 # Two long files, with about half of their blocks to sweep out.
 "$PROGRAM" --producers 100000 --readers 2 --workers 100 --task-failures 50 --sweep > long
 expect_line long 'Chunks +[1-9].* usable, 0 bypassed'
