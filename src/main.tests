@@ -1,13 +1,11 @@
 // These tests run the real main on a simulated machine.
 import system { FakeEnv }
-import server/scenarios { CommandResult, run_command, write_file }
+import server/scenarios { CommandResult }
+import ./command/helpers { dead_mergers, every_option, no_faults, premerge, replay, small_job }
 
-const small_job = "--producers 12 --readers 2 --chunk-size 4"
-const no_faults = "--loss 0 --duplicates 0 --late 0 --stragglers 0 --task-failures 0 --crash-rate 0"
+with scenarios
 
-fn with_tool(scene: fn()) { scenarios.run(main, autostart: false, scene) }
-
-test "the whole report, for a job with a superseded attempt and a leftover" with scenarios {
+test "the whole report, for a job with a superseded attempt and a leftover" {
   expected = """
     Reader  Minutes  Blocks from chunks  Originals  Chunks bypassed
          0    3,611                   7          5                1
@@ -31,73 +29,53 @@ test "the whole report, for a job with a superseded attempt and a leftover" with
     Disk reads saved: 11 (44.0%)
 
     """
-  with_tool(() => {
-    expect run_command("{small_job} --task-failures 10 --loss 5 --seed 185 --by-reader")
-      == CommandResult { stdout: expected }
-  })
+  expect premerge("{small_job} --task-failures 10 --loss 5 --seed 185 --by-reader")
+    == CommandResult { stdout: expected }
 }
 
-test "with no faults, 24 reads of blocks become 6 reads of chunks" with scenarios {
-  with_tool(() => {
-    expect run_command("{small_job} {no_faults}").stdout.ends_with("Disk reads saved: 18 (75.0%)\n")
-    expect run_command("{small_job} {no_faults} --mergers 0").stdout.ends_with("saved: 0 (0.0%)\n")
-  })
+test "with no faults, 24 reads of blocks become 6 reads of chunks" {
+  expect premerge("{small_job} {no_faults}").stdout.ends_with("Disk reads saved: 18 (75.0%)\n")
+  expect premerge("{small_job} {no_faults} --mergers 0").stdout.ends_with("saved: 0 (0.0%)\n")
 }
 
-test "a trace shows a spoiled chunk being bypassed, and then the usual report" with scenarios {
+test "a trace shows a spoiled chunk being bypassed, and then the usual report" {
   options = "--producers 4 --readers 1 --chunk-size 2 --task-failures 20 --seed 23"
-  with_tool(() => {
-    traced = run_command("{options} --trace").stdout
-    expect traced.ends_with("\n\n" + run_command(options).stdout)
-    expect not traced.contains("fetch chunk 0")
-    for line in [
-      "   1.4502  worker 3 > merger 0: push 3.0 to file 0",
-      "   2.9951  merger 0 > coordinator: sealed file 0 [2.0 3.0][0.0 1.0]",
-      "   7.2393  coordinator > reader 0: count [0.0 1.0 2.0 3.1]",
-      "   7.2478  merger 0 > reader 0: chunk 1 [0.0 1.0]",
-      "   7.2521  worker 2 > reader 0: original 2.0",
-      "   7.2523  worker 4 > reader 0: original 3.1",
-      "   7.2553  reader 0 > coordinator: total of 916 minutes",
-    ] {
-      expect traced.lines().has(line)
-    }
-  })
+  traced = premerge("{options} --trace").stdout
+  expect traced.ends_with("\n\n" + premerge(options).stdout)
+  expect not traced.contains("fetch chunk 0")
+  for line in [
+    "   1.4502  worker 3 > merger 0: push 3.0 to file 0",
+    "   2.9951  merger 0 > coordinator: sealed file 0 [2.0 3.0][0.0 1.0]",
+    "   7.2393  coordinator > reader 0: count [0.0 1.0 2.0 3.1]",
+    "   7.2478  merger 0 > reader 0: chunk 1 [0.0 1.0]",
+    "   7.2521  worker 2 > reader 0: original 2.0",
+    "   7.2523  worker 4 > reader 0: original 3.1",
+    "   7.2553  reader 0 > coordinator: total of 916 minutes",
+  ] {
+    expect traced.lines().has(line)
+  }
 }
 
-const dead_mergers = "--loss 0 --duplicates 0 --late 0 --stragglers 0 --task-failures 0"
-  + " --crash-rate 1e9 --downtime 24h"
-
-test "24 pushes and 10 requests for a seal are lost if every merger is down" with scenarios {
-  with_tool(() => {
-    lines = run_command("{small_job} {dead_mergers} --trace").stdout.lines()
-    expect lines.count(line => line.ends_with("(lost)")) == 34
-    expect lines.first_where(line => line.starts_with("Messages"))
-      == "Messages  122 sent, 34 lost, 0 duplicated, 0 late"
-  })
+test "24 pushes and 10 requests for a seal are lost if every merger is down" {
+  lines = premerge("{small_job} {no_faults} {dead_mergers} --trace").stdout.lines()
+  expect lines.count(line => line.ends_with("(lost)")) == 34
+  expect lines.first_where(line => line.starts_with("Messages"))
+    == "Messages  122 sent, 34 lost, 0 duplicated, 0 late"
 }
 
-test "every file is given up on if every merger is down" with scenarios {
-  with_tool(() => {
-    lines = run_command("{small_job} {dead_mergers}").stdout.lines()
-    expect lines.first_where(line => line.starts_with("Files"))
-      == "Files     0 sealed, 2 given up on"
-  })
+test "every file is given up on if every merger is down" {
+  lines = premerge("{small_job} {no_faults} {dead_mergers}").stdout.lines()
+  expect lines.first_where(line => line.starts_with("Files")) == "Files     0 sealed, 2 given up on"
 }
 
-test "a file counts as sealed even if its announcements are lost" with scenarios {
-  with_tool(() => {
-    lines = run_command("--producers 2 --readers 1 --loss 60 --trace").stdout.lines()
-    expect lines.filter(line => line.contains("sealed file")) == [
-      "  18.1386  merger 0 > coordinator: sealed file 0 [0.1] (lost)",
-      "  19.1301  merger 0 > coordinator: sealed file 0 [0.1] (lost)",
-    ]
-    expect lines.any(line => line.starts_with("Files     1 sealed,"))
-  })
+test "a file counts as sealed even if its announcements are lost" {
+  lines = premerge("--producers 2 --readers 1 --loss 60 --trace").stdout.lines()
+  expect lines.filter(line => line.contains("sealed file")) == [
+    "  18.1386  merger 0 > coordinator: sealed file 0 [0.1] (lost)",
+    "  19.1301  merger 0 > coordinator: sealed file 0 [0.1] (lost)",
+  ]
+  expect lines.any(line => line.starts_with("Files     1 sealed,"))
 }
-
-const every_option = "--seed 7 --producers 11 --readers 12 --workers 13 --mergers 14 --chunk-size 5"
-  + " --seal-wait 16m --loss 17 --duplicates 18 --late 19 --stragglers 20 --task-failures 21"
-  + " --crash-rate 22 --downtime 23h"
 
 fn scenario_for(line: Str) -> Scenario {
   arguments = line.words().map(word => "{word}")
@@ -120,7 +98,7 @@ test "each option sets its own part of the scenario" {
   }
 }
 
-test "the command reports on that scenario, with its mergers and without" with scenarios {
+test "the command reports on that scenario, with its mergers and without" {
   scenario = scenario_for(every_option)
   var without_mergers = copy scenario
   without_mergers.job.mergers = 0
@@ -128,9 +106,7 @@ test "the command reports on that scenario, with its mergers and without" with s
     simulation.run(scenario, (_, _) => {}),
     simulation.run(without_mergers, (_, _) => {}),
   )
-  with_tool(() => {
-    expect run_command(every_option) == CommandResult { stdout: "{summary}\n" }
-  })
+  expect premerge(every_option) == CommandResult { stdout: "{summary}\n" }
 }
 
 test "with no options, the job is the one that README.md shows" {
@@ -149,7 +125,7 @@ test "with no options, the job is the one that README.md shows" {
   }
 }
 
-test "an option that's out of range is refused by name" with scenarios {
+test "an option that's out of range is refused by name" {
   (name, value) = each(
     ("--producers", "0"),
     ("--readers", "0"),
@@ -163,21 +139,17 @@ test "an option that's out of range is refused by name" with scenarios {
     ("--late", "100.5"),
     ("--crash-rate", "-1"),
   )
-  with_tool(() => {
-    refusal = run_command("{name}={value}")
-    expect refusal.exit_code == 2 and refusal.stdout == ""
-    expect refusal.stderr.starts_with("premerge: {name}")
-  })
+  refusal = premerge("{name}={value}")
+  expect refusal.exit_code == 2 and refusal.stdout == ""
+  expect refusal.stderr.starts_with("premerge: {name}")
 }
 
-test "a job that outlasts the simulated clock gets an error, and no report" with scenarios {
-  with_tool(() => {
-    expect run_command("{small_job} --loss 20 --crash-rate 0 --seal-wait 320255973h30m6s")
-      == CommandResult {
-        exit_code: 1,
-        stderr: "premerge: the job outlasts the simulated clock, which ends at about 36,000 years\n",
-      }
-  })
+test "a job that outlasts the simulated clock gets an error, and no report" {
+  expect premerge("{small_job} --loss 20 --crash-rate 0 --seal-wait 320255973h30m6s")
+    == CommandResult {
+      exit_code: 1,
+      stderr: "premerge: the job outlasts the simulated clock, which ends at about 36,000 years\n",
+    }
 }
 
 type Slip = wrong_total | wrong_attempt | missing_reader | missing_producer
@@ -200,17 +172,9 @@ test "the check against the log notices a wrong total or attempt, and one that's
   expect not matches_log(outcome, scenario)
 }
 
-// Runs the command with a script that holds `text`.
-fn replay(options: Str, text: [u8]) -> CommandResult {
-  write_file("incident.txt", text)
-  run_command("{options} --script incident.txt")
-}
-
-test "with a script, a fault rate is 0 unless it's given" with scenarios {
-  with_tool(() => {
-    expect replay("--producers 300", "") == run_command("--producers 300 {no_faults}")
-    expect replay(every_option, "") == run_command(every_option)
-  })
+test "with a script, a fault rate is 0 unless it's given" {
+  expect replay("--producers 300", "") == premerge("--producers 300 {no_faults}")
+  expect replay(every_option, "") == premerge(every_option)
 }
 
 test "each rate has its own default, with a script and without" {
@@ -219,59 +183,51 @@ test "each rate has its own default, with a script and without" {
   expect scenario_for("--late 0").faults == NetworkFaults { loss: 0.5, duplicates: 1.0, late: 0.0 }
 }
 
-test "both runs follow a script's minutes, times and deaths" with scenarios {
+test "both runs follow a script's minutes, times and deaths" {
   text = """
     minutes 0.0 9000 900
     dies 0.0 after 2
     minutes 0.1 1000000000 7
     takes 0.1 4s
     """
-  with_tool(() => {
-    lines = replay("--producers 1 --readers 2", text).stdout.lines()
-    expect lines.has("Attempts  1 accepted, 1 superseded")
-    expect lines.has("Job time              9.04 s        9.04 s")
-    expect lines.has("Viewing minutes: 1,000,000,007")
-  })
+  lines = replay("--producers 1 --readers 2", text).stdout.lines()
+  expect lines.has("Attempts  1 accepted, 1 superseded")
+  expect lines.has("Job time              9.04 s        9.04 s")
+  expect lines.has("Viewing minutes: 1,000,000,007")
 }
 
-test "a bad line is refused before anything is printed" with scenarios {
-  with_tool(() => {
-    expect replay("{small_job} --trace", concat(["# caf", [0xe9], "\n\ndies 12.0 after 1\n"]))
-      == CommandResult {
-        exit_code: 2,
-        stderr: "premerge: line 3 of the script: the job has no producer '12'\n",
-      }
-  })
+test "a bad line is refused before anything is printed" {
+  expect replay("{small_job} --trace", concat(["# caf", [0xe9], "\n\ndies 12.0 after 1\n"]))
+    == CommandResult {
+      exit_code: 2,
+      stderr: "premerge: line 3 of the script: the job has no producer '12'\n",
+    }
 }
 
-test "a script that can't be read is refused" with scenarios {
-  with_tool(() => {
-    refusal = run_command("--trace --script {each("missing.txt", ".")}")
-    expect refusal.exit_code == 2 and refusal.stdout == ""
-    expect refusal.stderr.starts_with("premerge: can't read the script: ")
-  })
+test "a script that can't be read is refused" {
+  refusal = premerge("--trace --script {each("missing.txt", ".")}")
+  expect refusal.exit_code == 2 and refusal.stdout == ""
+  expect refusal.stderr.starts_with("premerge: can't read the script: ")
 }
 
-test "scripted pushes are traced and counted like any others" with scenarios {
+test "scripted pushes are traced and counted like any others" {
   text = """
     takes 0.0 1s
     lose 0.0 to 0
     delay 0.0 to 1 by 500ms
     repeat 0.0 to 2 after 250ms
     """
-  with_tool(() => {
-    lines = replay("--producers 1 --readers 3 --trace", text).stdout.lines()
-    expect lines.filter(line => line.contains("push")) == [
-      "   1.0019  worker 0 > merger 0: push 0.0 to file 0 (lost)",
-      "   1.0044  worker 0 > merger 2: push 0.0 to file 2",
-      "   1.2544  worker 0 > merger 2: push 0.0 to file 2",
-      "   1.5029  worker 0 > merger 1: push 0.0 to file 1",
-    ]
-    expect lines.any(line => line.ends_with(" sent, 1 lost, 1 duplicated, 1 late"))
-  })
+  lines = replay("--producers 1 --readers 3 --trace", text).stdout.lines()
+  expect lines.filter(line => line.contains("push")) == [
+    "   1.0019  worker 0 > merger 0: push 0.0 to file 0 (lost)",
+    "   1.0044  worker 0 > merger 2: push 0.0 to file 2",
+    "   1.2544  worker 0 > merger 2: push 0.0 to file 2",
+    "   1.5029  worker 0 > merger 1: push 0.0 to file 1",
+  ]
+  expect lines.any(line => line.ends_with(" sent, 1 lost, 1 duplicated, 1 late"))
 }
 
-test "lines about attempts and pushes that never happen do nothing" with scenarios {
+test "lines about attempts and pushes that never happen do nothing" {
   idle = """
     minutes 1.9 5 5
     takes 1.9 0s
@@ -280,36 +236,30 @@ test "lines about attempts and pushes that never happen do nothing" with scenari
     delay 0.0 to 1 by 1s
     """
   options = "{small_job} --loss 10 --late 10 --mergers {each(0, 2)} --trace"
-  with_tool(() => {
-    expect replay(options, "dies 0.0 after 1\n{idle}") == replay(options, "dies 0.0 after 1")
-  })
+  expect replay(options, "dies 0.0 after 1\n{idle}") == replay(options, "dies 0.0 after 1")
 }
 
-test "a merger has just its scripted crashes, in time order, and the others keep theirs"
-    with scenarios {
+test "a merger has just its scripted crashes, in time order, and the others keep theirs" {
   text = """
     crash 1 at 2s for 0s
     crash 1 at 1000h for 1s
     crash 1 at 0s for 1500ms
     """
-  with_tool(() => {
-    lines =
-      replay("{small_job} --mergers 2 --crash-rate 1e9 --downtime 24h --trace", text).stdout.lines()
-    expect lines
-        .filter(line => line.ends_with(" crashes") or line.ends_with(" restarts"))
-        .first_items(5)
-      == [
-        "   0.0000  merger 1 crashes",
-        "   0.0010  merger 0 crashes",
-        "   1.5000  merger 1 restarts",
-        "   2.0000  merger 1 crashes",
-        "   2.0000  merger 1 restarts",
-      ]
-    expect lines.has("Mergers   3 crashes")
-  })
+  lines = replay("{small_job} --mergers 2 {dead_mergers} --trace", text).stdout.lines()
+  expect lines
+      .filter(line => line.ends_with(" crashes") or line.ends_with(" restarts"))
+      .first_items(5)
+    == [
+      "   0.0000  merger 1 crashes",
+      "   0.0010  merger 0 crashes",
+      "   1.5000  merger 1 restarts",
+      "   2.0000  merger 1 crashes",
+      "   2.0000  merger 1 restarts",
+    ]
+  expect lines.has("Mergers   3 crashes")
 }
 
-test "the ticket's bad scripts are refused at their first bad line" with scenarios {
+test "the ticket's bad scripts are refused at their first bad line" {
   touching = """
     # The third crash ends just as the first begins.
     crash 0 at 5s for 1s
@@ -317,26 +267,24 @@ test "the ticket's bad scripts are refused at their first bad line" with scenari
     crash 0 at 2s for 3s
     explode 1
     """
-  with_tool(() => {
-    expect replay("--producers 3 --readers 2 --mergers 2 --trace", touching) == CommandResult {
-      exit_code: 2,
-      stderr: "premerge: line 4 of the script: this crash overlaps or touches another of that merger\n",
-    }
+  expect replay("--producers 3 --readers 2 --mergers 2 --trace", touching) == CommandResult {
+    exit_code: 2,
+    stderr: "premerge: line 4 of the script: this crash overlaps or touches another of that merger\n",
+  }
 
-    expect replay(
-      "--producers 3 --readers 2 --trace",
-      "dies 2.0 after 2\n\nlose 2.0 to 2\nminutes 0.0 5\n",
-    )
-      == CommandResult {
-        exit_code: 2,
-        stderr: "premerge: line 3 of the script: the job has no reader '2'\n",
-      }
-  })
+  expect replay(
+    "--producers 3 --readers 2 --trace",
+    "dies 2.0 after 2\n\nlose 2.0 to 2\nminutes 0.0 5\n",
+  )
+    == CommandResult {
+      exit_code: 2,
+      stderr: "premerge: line 3 of the script: the job has no reader '2'\n",
+    }
 }
 
 const audit_header = "reader,minutes,merged,no_list,displaced,bypassed,gave_up,lost,late,crash"
 
-test "an audit tells a lost push from a late one" with scenarios {
+test "an audit tells a lost push from a late one" {
   text = """
     # One push is lost, one is sent twice, and two are held up.
     lose 1.0 to 0
@@ -361,13 +309,11 @@ test "an audit tells a lost push from a late one" with scenarios {
     all,1000000077,6,0,0,0,0,1,1,0
 
     """
-  with_tool(() => {
-    expect replay("--producers 4 --readers 2 --chunk-size 2 --audit", text)
-      == CommandResult { stdout: expected }
-  })
+  expect replay("--producers 4 --readers 2 --chunk-size 2 --audit", text)
+    == CommandResult { stdout: expected }
 }
 
-test "an audit shows the chunk that a dead attempt spoiled" with scenarios {
+test "an audit shows the chunk that a dead attempt spoiled" {
   text = """
     minutes 0.0 10 1
     minutes 1.0 9000 900
@@ -389,13 +335,11 @@ test "an audit shows the chunk that a dead attempt spoiled" with scenarios {
     all,165,6,0,1,1,0,0,0,0
 
     """
-  with_tool(() => {
-    expect replay("--producers 4 --readers 2 --chunk-size 2 --audit", text)
-      == CommandResult { stdout: expected }
-  })
+  expect replay("--producers 4 --readers 2 --chunk-size 2 --audit", text)
+    == CommandResult { stdout: expected }
 }
 
-test "an audit shows an accepted attempt that was overtaken by a later one" with scenarios {
+test "an audit shows an accepted attempt that was overtaken by a later one" {
   text = """
     # The slow first attempt is accepted, but the second one's push overtakes it in file 0.
     minutes 0.0 100 1
@@ -415,14 +359,11 @@ test "an audit shows an accepted attempt that was overtaken by a later one" with
     all,707,5,0,1,0,0,0,0,0
 
     """
-  with_tool(() => {
-    expect replay("--producers 3 --readers 2 --chunk-size 2 --audit", text)
-      == CommandResult { stdout: expected }
-  })
+  expect replay("--producers 3 --readers 2 --chunk-size 2 --audit", text)
+    == CommandResult { stdout: expected }
 }
 
-test "an audit blames a crash for a push that it erased, and one that found the merger down"
-    with scenarios {
+test "an audit blames a crash for a push that it erased, and one that found the merger down" {
   text = """
     # The crash erases 3.0 and 4.0, 5.0 finds the merger down, and a second copy brings 3.0 back.
     minutes 0.0 1
@@ -446,14 +387,11 @@ test "an audit blames a crash for a push that it erased, and one that found the 
     all,63,4,0,0,0,0,0,0,2
 
     """
-  with_tool(() => {
-    expect replay("--producers 6 --readers 1 --mergers 1 --chunk-size 3 --audit", text)
-      == CommandResult { stdout: expected }
-  })
+  expect replay("--producers 6 --readers 1 --mergers 1 --chunk-size 3 --audit", text)
+    == CommandResult { stdout: expected }
 }
 
-test "an audit shows a merger that died before its seal, one that died after, and one that came back"
-    with scenarios {
+test "an audit shows a merger that died before its seal, one that died after, and one that came back" {
   text = """
     minutes 0.0 100 10 1
     minutes 1.0 200 20 2
@@ -476,16 +414,14 @@ test "an audit shows a merger that died before its seal, one that died after, an
     all,777,2,3,2,0,2,0,0,0
 
     """
-  with_tool(() => {
-    expect replay("--producers 3 --readers 3 --mergers 3 --chunk-size 2 --audit", text)
-      == CommandResult { stdout: expected }
-  })
+  expect replay("--producers 3 --readers 3 --mergers 3 --chunk-size 2 --audit", text)
+    == CommandResult { stdout: expected }
 }
 
 const drawn_job = "--producers 200 --readers 3 --mergers 2 --chunk-size 8 --seal-wait 0s"
   + " --loss 1 --late 20 --task-failures 3"
 
-test "an audit needs no script" with scenarios {
+test "an audit needs no script" {
   expected = """
     {audit_header}
     0,57544,168,0,3,21,1,0,0,7
@@ -494,13 +430,11 @@ test "an audit needs no script" with scenarios {
     all,183359,504,0,9,63,1,7,2,14
 
     """
-  with_tool(() => {
-    expect run_command("{drawn_job} --seed 325 --crash-rate 200 --downtime 5ms --audit")
-      == CommandResult { stdout: expected }
-  })
+  expect premerge("{drawn_job} --seed 325 --crash-rate 200 --downtime 5ms --audit")
+    == CommandResult { stdout: expected }
 }
 
-test "with every merger down, every block is under no_list" with scenarios {
+test "with every merger down, every block is under no_list" {
   expected = """
     {audit_header}
     0,59719,0,200,0,0,0,0,0,0
@@ -509,28 +443,22 @@ test "with every merger down, every block is under no_list" with scenarios {
     all,182433,0,600,0,0,0,0,0,0
 
     """
-  with_tool(() => {
-    expect run_command("{drawn_job} --seed 1099 --crash-rate 1e9 --downtime 24h --audit")
-      == CommandResult { stdout: expected }
-  })
+  expect premerge("{drawn_job} --seed 1099 {dead_mergers} --audit")
+    == CommandResult { stdout: expected }
 }
 
-test "with no mergers, every block is under no_list" with scenarios {
-  with_tool(() => {
-    expect replay("--producers 1 --readers 1 --mergers 0 --audit", "minutes 0.0 1234").stdout
-      == "{audit_header}\n0,1234,0,1,0,0,0,0,0,0\nall,1234,0,1,0,0,0,0,0,0\n"
-  })
+test "with no mergers, every block is under no_list" {
+  expect replay("--producers 1 --readers 1 --mergers 0 --audit", "minutes 0.0 1234").stdout
+    == "{audit_header}\n0,1234,0,1,0,0,0,0,0,0\nall,1234,0,1,0,0,0,0,0,0\n"
 }
 
-test "an audit takes the report's place, after the same trace and the same totals" with scenarios {
+test "an audit takes the report's place, after the same trace and the same totals" {
   options = "{every_option} --seed {each(1..4)}"
-  with_tool(() => {
-    summary = run_command(options).stdout
-    audit = run_command("{options} --audit").stdout
-    before = run_command("{options} --trace --by-reader").stdout.strip_suffix(summary)
-      else panic("the report comes last")
-    expect run_command("{options} --trace --by-reader --audit").stdout == before + audit
-  })
+  summary = premerge(options).stdout
+  audit = premerge("{options} --audit").stdout
+  before = premerge("{options} --trace --by-reader").stdout.strip_suffix(summary)
+    else panic("the report comes last")
+  expect premerge("{options} --trace --by-reader --audit").stdout == before + audit
 }
 
 test "--sweep changes nothing else in the scenario" {
@@ -560,22 +488,17 @@ fn contents_traced(options: Str, text: Str) -> List<Text> {
     .map(line => "{line.cut_text(": ").1 else panic("it has a colon")}")
 }
 
-test "a trace shows a swept file as its reader gets it" with scenarios {
-  with_tool(() => {
-    expect contents_traced("{sweep_job} --producers 5", "{dead_attempt}lose 4.0 to 0")
-      == ["sealed file 0 [0.0 2.0 3.0]", "chunk 0 [0.0 2.0 3.0]"]
-  })
+test "a trace shows a swept file as its reader gets it" {
+  expect contents_traced("{sweep_job} --producers 5", "{dead_attempt}lose 4.0 to 0")
+    == ["sealed file 0 [0.0 2.0 3.0]", "chunk 0 [0.0 2.0 3.0]"]
 }
 
-test "a file that sealed itself before the last attempt was accepted isn't swept" with scenarios {
-  with_tool(() => {
-    expect contents_traced(sweep_job, dead_attempt)
-      == ["sealed file 0 [0.0 1.0 2.0][3.0]", "chunk 1 [3.0]"]
-  })
+test "a file that sealed itself before the last attempt was accepted isn't swept" {
+  expect contents_traced(sweep_job, dead_attempt)
+    == ["sealed file 0 [0.0 1.0 2.0][3.0]", "chunk 1 [3.0]"]
 }
 
-test "a file that sealed itself too early for a sweep has its spoiled chunk bypassed"
-    with scenarios {
+test "a file that sealed itself too early for a sweep has its spoiled chunk bypassed" {
   text = """
     # The file is complete, and sealed, before 1.1 is accepted.
     minutes 0.0 1
@@ -585,41 +508,32 @@ test "a file that sealed itself too early for a sweep has its spoiled chunk bypa
     minutes 3.0 4000
     {dead_attempt}
     """
-  with_tool(() => {
-    expect replay("{sweep_job} --by-reader --audit", text) == tables(
-      ["     0    4,321                   1          3                1"],
-      ["0,4321,1,0,1,2,0,0,0,0", "all,4321,1,0,1,2,0,0,0,0"],
-    )
-  })
+  expect replay("{sweep_job} --by-reader --audit", text) == tables(
+    ["     0    4,321                   1          3                1"],
+    ["0,4321,1,0,1,2,0,0,0,0", "all,4321,1,0,1,2,0,0,0,0"],
+  )
 }
 
-test "a file that fills while its seal is awaited is swept, even if its merger missed the news"
-    with scenarios {
+test "a file that fills while its seal is awaited is swept, even if its merger missed the news" {
   crash = each("", "crash 0 at 5s for 1200ms", "crash 0 at 6200ms for 100ms")
-  with_tool(() => {
-    expect contents_traced(sweep_job, "{dead_attempt}delay 3.0 to 0 by 4s\n{crash}")
-      == ["sealed file 0 [0.0 2.0 3.0]", "chunk 0 [0.0 2.0 3.0]"]
-  })
+  expect contents_traced(sweep_job, "{dead_attempt}delay 3.0 to 0 by 4s\n{crash}")
+    == ["sealed file 0 [0.0 2.0 3.0]", "chunk 0 [0.0 2.0 3.0]"]
 }
 
-test "a trace shows the sweep's own messages" with scenarios {
-  with_tool(() => {
-    lines = replay("{sweep_job} --mergers 1 --trace", dead_attempt).stdout.lines()
-    for ending in [
-      "  merger 0 > coordinator: which attempts are accepted?",
-      "  coordinator > merger 0: sweep out all but [0.0 1.1 2.0 3.0]",
-    ] {
-      expect lines.count(line => line.ends_with(ending)) == 1
-    }
-  })
+test "a trace shows the sweep's own messages" {
+  lines = replay("{sweep_job} --mergers 1 --trace", dead_attempt).stdout.lines()
+  for ending in [
+    "  merger 0 > coordinator: which attempts are accepted?",
+    "  coordinator > merger 0: sweep out all but [0.0 1.1 2.0 3.0]",
+  ] {
+    expect lines.count(line => line.ends_with(ending)) == 1
+  }
 }
 
-test "with no mergers, --sweep does nothing" with scenarios {
+test "with no mergers, --sweep does nothing" {
   options = "{every_option} --mergers 0 --trace"
-  with_tool(() => {
-    plain = run_command(options)
-    expect plain.exit_code == 0 and run_command("{options} --sweep") == plain
-  })
+  plain = premerge(options)
+  expect plain.exit_code == 0 and premerge("{options} --sweep") == plain
 }
 
 // What --by-reader and --audit print, given the rows of each.
@@ -635,7 +549,7 @@ fn tables(readers: [Str], audit: [Str]) -> CommandResult {
   CommandResult { stdout }
 }
 
-test "a sweep saves the chunk that a dead attempt would spoil" with scenarios {
+test "a sweep saves the chunk that a dead attempt would spoil" {
   text = """
     # Only file 0 gets the dead attempt, between 0.0 and 2.0.
     minutes 0.0 1 2
@@ -654,26 +568,23 @@ test "a sweep saves the chunk that a dead attempt would spoil" with scenarios {
     lose 4.0 to 0
     """
   options = "--producers 5 --readers 2 --mergers 2 --chunk-size 3 --by-reader --audit"
-  with_tool(() => {
-    expect replay("{options} --sweep", text) == tables(
-      [
-        "     0      131                   3          2                0",
-        "     1      262                   5          0                0",
-      ],
-      ["0,131,3,0,1,0,0,1,0,0", "1,262,5,0,0,0,0,0,0,0", "all,393,8,0,1,0,0,1,0,0"],
-    )
-    expect replay(options, text) == tables(
-      [
-        "     0      131                   1          4                1",
-        "     1      262                   5          0                0",
-      ],
-      ["0,131,1,0,1,2,0,1,0,0", "1,262,5,0,0,0,0,0,0,0", "all,393,6,0,1,2,0,1,0,0"],
-    )
-  })
+  expect replay("{options} --sweep", text) == tables(
+    [
+      "     0      131                   3          2                0",
+      "     1      262                   5          0                0",
+    ],
+    ["0,131,3,0,1,0,0,1,0,0", "1,262,5,0,0,0,0,0,0,0", "all,393,8,0,1,0,0,1,0,0"],
+  )
+  expect replay(options, text) == tables(
+    [
+      "     0      131                   1          4                1",
+      "     1      262                   5          0                0",
+    ],
+    ["0,131,1,0,1,2,0,1,0,0", "1,262,5,0,0,0,0,0,0,0", "all,393,6,0,1,2,0,1,0,0"],
+  )
 }
 
-test "a sweep takes dead attempts out of two chunks, and a repeat doesn't bring one back"
-    with scenarios {
+test "a sweep takes dead attempts out of two chunks, and a repeat doesn't bring one back" {
   text = """
     # Two dead attempts in two chunks. One arrives again while the seal is awaited.
     minutes 0.0 9000
@@ -701,15 +612,13 @@ test "a sweep takes dead attempts out of two chunks, and a repeat doesn't bring 
     repeat 0.0 to 0 after 6500ms
     """
   options = "--producers 7 --readers 1 --mergers 1 --chunk-size 2 --by-reader --audit"
-  with_tool(() => {
-    expect replay("{options} --sweep", text) == tables(
-      ["     0      327                   4          3                0"],
-      ["0,327,4,0,2,0,0,0,1,0", "all,327,4,0,2,0,0,0,1,0"],
-    )
-  })
+  expect replay("{options} --sweep", text) == tables(
+    ["     0      327                   4          3                0"],
+    ["0,327,4,0,2,0,0,0,1,0", "all,327,4,0,2,0,0,0,1,0"],
+  )
 }
 
-test "a sweep catches a superseded block that's merged while the seal is awaited" with scenarios {
+test "a sweep catches a superseded block that's merged while the seal is awaited" {
   text = """
     # 1.0 is accepted. The push of 1.1 overtakes it in file 0, after the last producer has reported.
     minutes 0.0 1 2
@@ -727,18 +636,16 @@ test "a sweep catches a superseded block that's merged while the seal is awaited
     lose 2.0 to 1
     """
   options = "--producers 4 --readers 2 --mergers 1 --chunk-size 4 --by-reader --audit"
-  with_tool(() => {
-    expect replay("{options} --sweep", text) == tables(
-      [
-        "     0       15                   2          2                0",
-        "     1       30                   3          1                0",
-      ],
-      ["0,15,2,0,1,0,0,1,0,0", "1,30,3,0,0,0,0,1,0,0", "all,45,5,0,1,0,0,2,0,0"],
-    )
-  })
+  expect replay("{options} --sweep", text) == tables(
+    [
+      "     0       15                   2          2                0",
+      "     1       30                   3          1                0",
+    ],
+    ["0,15,2,0,1,0,0,1,0,0", "1,30,3,0,0,0,0,1,0,0", "all,45,5,0,1,0,0,2,0,0"],
+  )
 }
 
-test "a sweep may leave an empty list of contents" with scenarios {
+test "a sweep may leave an empty list of contents" {
   text = """
     # The sweep leaves nothing.
     minutes 0.0 9000
@@ -751,15 +658,13 @@ test "a sweep may leave an empty list of contents" with scenarios {
     lose 1.0 to 0
     """
   options = "--producers 2 --readers 1 --mergers 1 --chunk-size 2 --by-reader --audit"
-  with_tool(() => {
-    expect replay("{options} --sweep", text) == tables(
-      ["     0      103                   0          2                0"],
-      ["0,103,0,0,1,0,0,1,0,0", "all,103,0,0,1,0,0,1,0,0"],
-    )
-  })
+  expect replay("{options} --sweep", text) == tables(
+    ["     0      103                   0          2                0"],
+    ["0,103,0,0,1,0,0,1,0,0", "all,103,0,0,1,0,0,1,0,0"],
+  )
 }
 
-test "what a crash leaves of a file is swept later" with scenarios {
+test "what a crash leaves of a file is swept later" {
   text = """
     # The crash comes before the seal is on disk. It erases 3.0 and 4.0, and leaves the chunk with 1.0.
     minutes 0.0 1
@@ -784,15 +689,13 @@ test "what a crash leaves of a file is swept later" with scenarios {
     crash 0 at 7018ms for 100ms
     """
   options = "--producers 6 --readers 1 --mergers 1 --chunk-size 3 --by-reader --audit"
-  with_tool(() => {
-    expect replay("{options} --sweep", text) == tables(
-      ["     0      263                   2          4                0"],
-      ["0,263,2,0,1,0,0,1,0,2", "all,263,2,0,1,0,0,1,0,2"],
-    )
-  })
+  expect replay("{options} --sweep", text) == tables(
+    ["     0      263                   2          4                0"],
+    ["0,263,2,0,1,0,0,1,0,2", "all,263,2,0,1,0,0,1,0,2"],
+  )
 }
 
-test "with no mergers, a sweep leaves every block under no_list" with scenarios {
+test "with no mergers, a sweep leaves every block under no_list" {
   text = """
     minutes 0.0 9000
     takes 0.0 1s
@@ -803,15 +706,13 @@ test "with no mergers, a sweep leaves every block under no_list" with scenarios 
     dies 0.0 after 1
     """
   options = "--producers 2 --readers 1 --mergers 0 --chunk-size 2 --by-reader --audit"
-  with_tool(() => {
-    expect replay("{options} --sweep", text) == tables(
-      ["     0      103                   0          2                0"],
-      ["0,103,0,2,0,0,0,0,0,0", "all,103,0,2,0,0,0,0,0,0"],
-    )
-  })
+  expect replay("{options} --sweep", text) == tables(
+    ["     0      103                   0          2                0"],
+    ["0,103,0,2,0,0,0,0,0,0", "all,103,0,2,0,0,0,0,0,0"],
+  )
 }
 
-test "two attempts that finish together give one total, with mergers or without" with scenarios {
+test "two attempts that finish together give one total, with mergers or without" {
   text = """
     # The two attempts finish together.
     minutes 0.0 100
@@ -821,18 +722,15 @@ test "two attempts that finish together give one total, with mergers or without"
     lose 0.0 to 0
     """
   options = "--producers 1 --readers 1 --seed 4 --audit"
-  with_tool(() => {
-    expect replay("{options} --mergers 0", text).stdout
-      == "{audit_header}\n0,900,0,1,0,0,0,0,0,0\nall,900,0,1,0,0,0,0,0,0\n"
-    expect replay(options, text) == CommandResult {
-      stdout: "{audit_header}\n0,900,1,0,0,0,0,0,0,0\nall,900,1,0,0,0,0,0,0,0\n",
-    }
-  })
+  expect replay("{options} --mergers 0", text).stdout
+    == "{audit_header}\n0,900,0,1,0,0,0,0,0,0\nall,900,0,1,0,0,0,0,0,0\n"
+  expect replay(options, text)
+    == CommandResult { stdout: "{audit_header}\n0,900,1,0,0,0,0,0,0,0\nall,900,1,0,0,0,0,0,0,0\n" }
 }
 
 const rough_job = "--producers 300 --readers 3 --loss 5 --late 10"
 
-test "a job with network faults has one total, with no mergers or with dead ones" with scenarios {
+test "a job with network faults has one total, with no mergers or with dead ones" {
   without_mergers = """
     Attempts  300 accepted, 47 superseded
     Messages  3,524 sent, 187 lost, 38 duplicated, 338 late
@@ -860,35 +758,30 @@ test "a job with network faults has one total, with no mergers or with dead ones
     all,266892,0,900,0,0,0,0,0,0
 
     """
-  with_tool(() => {
-    expect run_command("{rough_job} --mergers 0") == CommandResult { stdout: without_mergers }
-    expect run_command("{rough_job} --sweep --crash-rate 1e9 --downtime 24h --audit")
-      == CommandResult { stdout: with_dead_mergers }
-  })
+  expect premerge("{rough_job} --mergers 0") == CommandResult { stdout: without_mergers }
+  expect premerge("{rough_job} --sweep {dead_mergers} --audit")
+    == CommandResult { stdout: with_dead_mergers }
 }
 
-test "a job with late messages has the same pushes with --sweep and without" with scenarios {
+test "a job with late messages has the same pushes with --sweep and without" {
   options = "--producers 4 --readers 3 --chunk-size 2 --task-failures 20 --late 30 --seed 2455"
-  with_tool(() => {
-    pushes = ["", " --sweep"].map(sweep => {
-      run_command("{options}{sweep} --trace").stdout
-        .lines()
-        .filter(line => line.contains(": push ") or line.starts_with("Pushes"))
-        .join("\n")
-    })
-
-    expect pushes[0].contains("push 2.1 to file 1") and pushes[1] == pushes[0]
+  pushes = ["", " --sweep"].map(sweep => {
+    premerge("{options}{sweep} --trace").stdout
+      .lines()
+      .filter(line => line.contains(": push ") or line.starts_with("Pushes"))
+      .join("\n")
   })
+
+  expect pushes[0].contains("push 2.1 to file 1") and pushes[1] == pushes[0]
 }
 
-test "a second --script is refused" with scenarios {
-  with_tool(() => {
-    write_file("a.txt", "minutes 0.0 100\n")
-    write_file("b.txt", "minutes 1.0 7\n")
-    refusal = run_command("--producers 2 --readers 1 --script a.txt --script b.txt --trace")
-    expect refusal.exit_code == 2 and refusal.stdout == ""
-    expect refusal.stderr.starts_with("premerge: --script")
-  })
+test "a second --script is refused" {
+  refusal = premerge("--producers 2 --readers 1 --script a.txt --script b.txt --trace", [
+    ("a.txt", "minutes 0.0 100\n"),
+    ("b.txt", "minutes 1.0 7\n"),
+  ])
+  expect refusal.exit_code == 2 and refusal.stdout == ""
+  expect refusal.stderr.starts_with("premerge: --script")
 }
 
 // One way to put a script on the command line. Its file has the minutes of that producer.
@@ -896,46 +789,42 @@ data GivenScript { producer: Int where 0 <= it <= 2, is_joined: Bool, repeats_an
 
 test "one script is replayed, and more are refused, however they're given" (
   given: List<GivenScript>,
-) with scenarios {
-  with_tool(() => {
-    var options = "--producers 3 --readers 1 --audit"
-    for script in given {
-      write_file("{script.producer}.txt", "minutes {script.producer}.0 1000000\n")
-      options.add(" --script{if script.is_joined { "=" } else { " " }}{script.producer}.txt")
-      if script.repeats_an_option { options.add(" --readers 2 --readers 1") }
-    }
+) {
+  var options = "--producers 3 --readers 1 --audit"
+  for script in given {
+    options.add(" --script{if script.is_joined { "=" } else { " " }}{script.producer}.txt")
+    if script.repeats_an_option { options.add(" --readers 2 --readers 1") }
+  }
 
-    ran = run_command(options)
-    if given.size > 1 {
-      expect ran.exit_code == 2 and ran.stdout == "" and ran.stderr.contains("--script")
-    } else {
-      expect ran.exit_code == 0 and ran.stdout.lines().size == 3
-      expect ran.stdout.lines()[2].split(',').get(1)?.to_int() is some(minutes)
-        and minutes / 1_000_000 == given.size
-    }
-  })
+  ran = premerge(options, [
+    ("0.txt", "minutes 0.0 1000000\n"),
+    ("1.txt", "minutes 1.0 1000000\n"),
+    ("2.txt", "minutes 2.0 1000000\n"),
+  ])
+  if given.size > 1 {
+    expect ran.exit_code == 2 and ran.stdout == "" and ran.stderr.contains("--script")
+  } else {
+    expect ran.exit_code == 0 and ran.stdout.lines().size == 3
+    expect ran.stdout.lines()[2].split(',').get(1)?.to_int() is some(minutes)
+      and minutes / 1_000_000 == given.size
+  }
 }
 
-test "a CR with no LF after it is refused, even in a comment" with scenarios {
+test "a CR with no LF after it is refused, even in a comment" {
   (text, line) = each(
     ("# Tuesday\rminutes 0.0 100\rtakes 0.0 1s\r", 1),
     ("minutes 0.0 100\r\n\r\ntakes 0.0 1s # quick\rminutes 1.0 7\r\nlose 9.0 to 0\r\n", 3),
   )
-  with_tool(() => {
-    expect replay("--producers {each(1, 2)} --readers 1 {each("--audit", "--trace")}", text)
-      == CommandResult {
-        exit_code: 2,
-        stderr: "premerge: line {line} of the script: there's a CR that isn't followed by LF\n",
-      }
-  })
+  expect replay("--producers {each(1, 2)} --readers 1 {each("--audit", "--trace")}", text)
+    == CommandResult {
+      exit_code: 2,
+      stderr: "premerge: line {line} of the script: there's a CR that isn't followed by LF\n",
+    }
 }
 
-test "a script's lines may end in LF or CR LF, and its last in neither" with scenarios {
+test "a script's lines may end in LF or CR LF, and its last in neither" {
   text = "# Café\toutage\r\nminutes 0.0 100\r\n\r\ntakes 0.0 1s # quick\r\nminutes 1.0 7\n"
     + "takes 1.0 2s\r\nlose 1.0 to 0 # the last line has no end"
-  with_tool(() => {
-    expect replay("--producers 2 --readers 1 --audit", text) == CommandResult {
-      stdout: "{audit_header}\n0,107,1,0,0,0,0,1,0,0\nall,107,1,0,0,0,0,1,0,0\n",
-    }
-  })
+  expect replay("--producers 2 --readers 1 --audit", text)
+    == CommandResult { stdout: "{audit_header}\n0,107,1,0,0,0,0,1,0,0\nall,107,1,0,0,0,0,1,0,0\n" }
 }
