@@ -1,7 +1,9 @@
 // These tests run the real main on a simulated machine.
 import system { FakeEnv }
 import server/scenarios { CommandResult }
-import ./command/helpers { dead_mergers, every_option, no_faults, premerge, replay, small_job }
+import ./command/helpers {
+  dead_mergers, every_option, no_faults, premerge, replay, small_job, audit_table, both_tables,
+}
 
 with scenarios
 
@@ -259,7 +261,7 @@ test "a merger has just its scripted crashes, in time order, and the others keep
   expect lines.has("Mergers   3 crashes")
 }
 
-test "the ticket's bad scripts are refused at their first bad line" {
+test "a script with several bad lines is refused at the first" {
   touching = """
     # The third crash ends just as the first begins.
     crash 0 at 5s for 1s
@@ -282,8 +284,6 @@ test "the ticket's bad scripts are refused at their first bad line" {
     }
 }
 
-const audit_header = "reader,minutes,merged,no_list,displaced,bypassed,gave_up,lost,late,crash"
-
 test "an audit tells a lost push from a late one" {
   text = """
     # One push is lost, one is sent twice, and two are held up.
@@ -302,15 +302,11 @@ test "an audit tells a lost push from a late one" {
     takes 2.0 2s
     takes 3.0 2.5s
     """
-  expected = """
-    {audit_header}
-    0,1000000070,3,0,0,0,0,1,0,0
-    1,7,3,0,0,0,0,0,1,0
-    all,1000000077,6,0,0,0,0,1,1,0
-
-    """
-  expect replay("--producers 4 --readers 2 --chunk-size 2 --audit", text)
-    == CommandResult { stdout: expected }
+  expect replay("--producers 4 --readers 2 --chunk-size 2 --audit", text) == audit_table([
+    "0,1000000070,3,0,0,0,0,1,0,0",
+    "1,7,3,0,0,0,0,0,1,0",
+    "all,1000000077,6,0,0,0,0,1,1,0",
+  ])
 }
 
 test "an audit shows the chunk that a dead attempt spoiled" {
@@ -328,15 +324,11 @@ test "an audit shows the chunk that a dead attempt spoiled" {
     dies 1.0 after 1
     lose 1.1 to 0
     """
-  expected = """
-    {audit_header}
-    0,150,2,0,1,1,0,0,0,0
-    1,15,4,0,0,0,0,0,0,0
-    all,165,6,0,1,1,0,0,0,0
-
-    """
-  expect replay("--producers 4 --readers 2 --chunk-size 2 --audit", text)
-    == CommandResult { stdout: expected }
+  expect replay("--producers 4 --readers 2 --chunk-size 2 --audit", text) == audit_table([
+    "0,150,2,0,1,1,0,0,0,0",
+    "1,15,4,0,0,0,0,0,0,0",
+    "all,165,6,0,1,1,0,0,0,0",
+  ])
 }
 
 test "an audit shows an accepted attempt that was overtaken by a later one" {
@@ -352,15 +344,11 @@ test "an audit shows an accepted attempt that was overtaken by a later one" {
     takes 1.1 1500ms
     delay 1.0 to 0 by 800ms
     """
-  expected = """
-    {audit_header}
-    0,700,2,0,1,0,0,0,0,0
-    1,7,3,0,0,0,0,0,0,0
-    all,707,5,0,1,0,0,0,0,0
-
-    """
-  expect replay("--producers 3 --readers 2 --chunk-size 2 --audit", text)
-    == CommandResult { stdout: expected }
+  expect replay("--producers 3 --readers 2 --chunk-size 2 --audit", text) == audit_table([
+    "0,700,2,0,1,0,0,0,0,0",
+    "1,7,3,0,0,0,0,0,0,0",
+    "all,707,5,0,1,0,0,0,0,0",
+  ])
 }
 
 test "an audit blames a crash for a push that it erased, and one that found the merger down" {
@@ -381,14 +369,11 @@ test "an audit blames a crash for a push that it erased, and one that found the 
     crash 0 at 2s for 1s
     repeat 3.0 to 0 after 1700ms
     """
-  expected = """
-    {audit_header}
-    0,63,4,0,0,0,0,0,0,2
-    all,63,4,0,0,0,0,0,0,2
-
-    """
   expect replay("--producers 6 --readers 1 --mergers 1 --chunk-size 3 --audit", text)
-    == CommandResult { stdout: expected }
+    == audit_table([
+      "0,63,4,0,0,0,0,0,0,2",
+      "all,63,4,0,0,0,0,0,0,2",
+    ])
 }
 
 test "an audit shows a merger that died before its seal, one that died after, and one that came back" {
@@ -406,50 +391,42 @@ test "an audit shows a merger that died before its seal, one that died after, an
     crash 1 at 0s for 1h      # before anything
     crash 2 at 4s for 4500ms  # back for its reader's fourth request
     """
-  expected = """
-    {audit_header}
-    0,700,0,0,1,0,2,0,0,0
-    1,70,0,3,0,0,0,0,0,0
-    2,7,2,0,1,0,0,0,0,0
-    all,777,2,3,2,0,2,0,0,0
-
-    """
   expect replay("--producers 3 --readers 3 --mergers 3 --chunk-size 2 --audit", text)
-    == CommandResult { stdout: expected }
+    == audit_table([
+      "0,700,0,0,1,0,2,0,0,0",
+      "1,70,0,3,0,0,0,0,0,0",
+      "2,7,2,0,1,0,0,0,0,0",
+      "all,777,2,3,2,0,2,0,0,0",
+    ])
 }
 
 const drawn_job = "--producers 200 --readers 3 --mergers 2 --chunk-size 8 --seal-wait 0s"
   + " --loss 1 --late 20 --task-failures 3"
 
 test "an audit needs no script" {
-  expected = """
-    {audit_header}
-    0,57544,168,0,3,21,1,0,0,7
-    1,63295,168,0,3,21,0,3,1,4
-    2,62520,168,0,3,21,0,4,1,3
-    all,183359,504,0,9,63,1,7,2,14
-
-    """
-  expect premerge("{drawn_job} --seed 325 --crash-rate 200 --downtime 5ms --audit")
-    == CommandResult { stdout: expected }
+  expect premerge("{drawn_job} --seed 325 --crash-rate 200 --downtime 5ms --audit") == audit_table([
+    "0,57544,168,0,3,21,1,0,0,7",
+    "1,63295,168,0,3,21,0,3,1,4",
+    "2,62520,168,0,3,21,0,4,1,3",
+    "all,183359,504,0,9,63,1,7,2,14",
+  ])
 }
 
 test "with every merger down, every block is under no_list" {
-  expected = """
-    {audit_header}
-    0,59719,0,200,0,0,0,0,0,0
-    1,60818,0,200,0,0,0,0,0,0
-    2,61896,0,200,0,0,0,0,0,0
-    all,182433,0,600,0,0,0,0,0,0
-
-    """
-  expect premerge("{drawn_job} --seed 1099 {dead_mergers} --audit")
-    == CommandResult { stdout: expected }
+  expect premerge("{drawn_job} --seed 1099 {dead_mergers} --audit") == audit_table([
+    "0,59719,0,200,0,0,0,0,0,0",
+    "1,60818,0,200,0,0,0,0,0,0",
+    "2,61896,0,200,0,0,0,0,0,0",
+    "all,182433,0,600,0,0,0,0,0,0",
+  ])
 }
 
 test "with no mergers, every block is under no_list" {
-  expect replay("--producers 1 --readers 1 --mergers 0 --audit", "minutes 0.0 1234").stdout
-    == "{audit_header}\n0,1234,0,1,0,0,0,0,0,0\nall,1234,0,1,0,0,0,0,0,0\n"
+  expect replay("--producers 1 --readers 1 --mergers 0 --audit", "minutes 0.0 1234")
+    == audit_table([
+      "0,1234,0,1,0,0,0,0,0,0",
+      "all,1234,0,1,0,0,0,0,0,0",
+    ])
 }
 
 test "an audit takes the report's place, after the same trace and the same totals" {
@@ -508,7 +485,7 @@ test "a file that sealed itself too early for a sweep has its spoiled chunk bypa
     minutes 3.0 4000
     {dead_attempt}
     """
-  expect replay("{sweep_job} --by-reader --audit", text) == tables(
+  expect replay("{sweep_job} --by-reader --audit", text) == both_tables(
     ["     0    4,321                   1          3                1"],
     ["0,4321,1,0,1,2,0,0,0,0", "all,4321,1,0,1,2,0,0,0,0"],
   )
@@ -536,19 +513,6 @@ test "with no mergers, --sweep does nothing" {
   expect plain.exit_code == 0 and premerge("{options} --sweep") == plain
 }
 
-// What --by-reader and --audit print, given the rows of each.
-fn tables(readers: [Str], audit: [Str]) -> CommandResult {
-  stdout = """
-    Reader  Minutes  Blocks from chunks  Originals  Chunks bypassed
-    {readers.join("\n")}
-
-    {audit_header}
-    {audit.join("\n")}
-
-    """
-  CommandResult { stdout }
-}
-
 test "a sweep saves the chunk that a dead attempt would spoil" {
   text = """
     # Only file 0 gets the dead attempt, between 0.0 and 2.0.
@@ -568,14 +532,14 @@ test "a sweep saves the chunk that a dead attempt would spoil" {
     lose 4.0 to 0
     """
   options = "--producers 5 --readers 2 --mergers 2 --chunk-size 3 --by-reader --audit"
-  expect replay("{options} --sweep", text) == tables(
+  expect replay("{options} --sweep", text) == both_tables(
     [
       "     0      131                   3          2                0",
       "     1      262                   5          0                0",
     ],
     ["0,131,3,0,1,0,0,1,0,0", "1,262,5,0,0,0,0,0,0,0", "all,393,8,0,1,0,0,1,0,0"],
   )
-  expect replay(options, text) == tables(
+  expect replay(options, text) == both_tables(
     [
       "     0      131                   1          4                1",
       "     1      262                   5          0                0",
@@ -612,7 +576,7 @@ test "a sweep takes dead attempts out of two chunks, and a repeat doesn't bring 
     repeat 0.0 to 0 after 6500ms
     """
   options = "--producers 7 --readers 1 --mergers 1 --chunk-size 2 --by-reader --audit"
-  expect replay("{options} --sweep", text) == tables(
+  expect replay("{options} --sweep", text) == both_tables(
     ["     0      327                   4          3                0"],
     ["0,327,4,0,2,0,0,0,1,0", "all,327,4,0,2,0,0,0,1,0"],
   )
@@ -636,7 +600,7 @@ test "a sweep catches a superseded block that's merged while the seal is awaited
     lose 2.0 to 1
     """
   options = "--producers 4 --readers 2 --mergers 1 --chunk-size 4 --by-reader --audit"
-  expect replay("{options} --sweep", text) == tables(
+  expect replay("{options} --sweep", text) == both_tables(
     [
       "     0       15                   2          2                0",
       "     1       30                   3          1                0",
@@ -658,7 +622,7 @@ test "a sweep may leave an empty list of contents" {
     lose 1.0 to 0
     """
   options = "--producers 2 --readers 1 --mergers 1 --chunk-size 2 --by-reader --audit"
-  expect replay("{options} --sweep", text) == tables(
+  expect replay("{options} --sweep", text) == both_tables(
     ["     0      103                   0          2                0"],
     ["0,103,0,0,1,0,0,1,0,0", "all,103,0,0,1,0,0,1,0,0"],
   )
@@ -689,7 +653,7 @@ test "what a crash leaves of a file is swept later" {
     crash 0 at 7018ms for 100ms
     """
   options = "--producers 6 --readers 1 --mergers 1 --chunk-size 3 --by-reader --audit"
-  expect replay("{options} --sweep", text) == tables(
+  expect replay("{options} --sweep", text) == both_tables(
     ["     0      263                   2          4                0"],
     ["0,263,2,0,1,0,0,1,0,2", "all,263,2,0,1,0,0,1,0,2"],
   )
@@ -706,7 +670,7 @@ test "with no mergers, a sweep leaves every block under no_list" {
     dies 0.0 after 1
     """
   options = "--producers 2 --readers 1 --mergers 0 --chunk-size 2 --by-reader --audit"
-  expect replay("{options} --sweep", text) == tables(
+  expect replay("{options} --sweep", text) == both_tables(
     ["     0      103                   0          2                0"],
     ["0,103,0,2,0,0,0,0,0,0", "all,103,0,2,0,0,0,0,0,0"],
   )
@@ -722,10 +686,14 @@ test "two attempts that finish together give one total, with mergers or without"
     lose 0.0 to 0
     """
   options = "--producers 1 --readers 1 --seed 4 --audit"
-  expect replay("{options} --mergers 0", text).stdout
-    == "{audit_header}\n0,900,0,1,0,0,0,0,0,0\nall,900,0,1,0,0,0,0,0,0\n"
-  expect replay(options, text)
-    == CommandResult { stdout: "{audit_header}\n0,900,1,0,0,0,0,0,0,0\nall,900,1,0,0,0,0,0,0,0\n" }
+  expect replay("{options} --mergers 0", text) == audit_table([
+    "0,900,0,1,0,0,0,0,0,0",
+    "all,900,0,1,0,0,0,0,0,0",
+  ])
+  expect replay(options, text) == audit_table([
+    "0,900,1,0,0,0,0,0,0,0",
+    "all,900,1,0,0,0,0,0,0,0",
+  ])
 }
 
 const rough_job = "--producers 300 --readers 3 --loss 5 --late 10"
@@ -750,17 +718,13 @@ test "a job with network faults has one total, with no mergers or with dead ones
     Disk reads saved: 0 (0.0%)
 
     """
-  with_dead_mergers = """
-    {audit_header}
-    0,90138,0,300,0,0,0,0,0,0
-    1,87271,0,300,0,0,0,0,0,0
-    2,89483,0,300,0,0,0,0,0,0
-    all,266892,0,900,0,0,0,0,0,0
-
-    """
   expect premerge("{rough_job} --mergers 0") == CommandResult { stdout: without_mergers }
-  expect premerge("{rough_job} --sweep {dead_mergers} --audit")
-    == CommandResult { stdout: with_dead_mergers }
+  expect premerge("{rough_job} --sweep {dead_mergers} --audit") == audit_table([
+    "0,90138,0,300,0,0,0,0,0,0",
+    "1,87271,0,300,0,0,0,0,0,0",
+    "2,89483,0,300,0,0,0,0,0,0",
+    "all,266892,0,900,0,0,0,0,0,0",
+  ])
 }
 
 test "a job with late messages has the same pushes with --sweep and without" {
@@ -825,6 +789,8 @@ test "a CR with no LF after it is refused, even in a comment" {
 test "a script's lines may end in LF or CR LF, and its last in neither" {
   text = "# Café\toutage\r\nminutes 0.0 100\r\n\r\ntakes 0.0 1s # quick\r\nminutes 1.0 7\n"
     + "takes 1.0 2s\r\nlose 1.0 to 0 # the last line has no end"
-  expect replay("--producers 2 --readers 1 --audit", text)
-    == CommandResult { stdout: "{audit_header}\n0,107,1,0,0,0,0,1,0,0\nall,107,1,0,0,0,0,1,0,0\n" }
+  expect replay("--producers 2 --readers 1 --audit", text) == audit_table([
+    "0,107,1,0,0,0,0,1,0,0",
+    "all,107,1,0,0,0,0,1,0,0",
+  ])
 }

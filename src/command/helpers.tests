@@ -26,3 +26,15 @@ pub fn premerge(options: Str, files: [(Str, [u8])] = []) -> CommandResult {
 pub fn replay(options: Str, text: [u8]) -> CommandResult {
   premerge("{options} --script incident.txt", [("incident.txt", text)])
 }
+
+// What a run with --audit prints, given its rows.
+pub fn audit_table(rows: [Str]) -> CommandResult {
+  header = "reader,minutes,merged,no_list,displaced,bypassed,gave_up,lost,late,crash"
+  CommandResult { stdout: "{header}\n{rows.join("\n")}\n" }
+}
+
+// What a run with --by-reader and --audit prints, given the rows of each.
+pub fn both_tables(readers: [Str], audit: [Str]) -> CommandResult {
+  header = "Reader  Minutes  Blocks from chunks  Originals  Chunks bypassed"
+  CommandResult { stdout: "{header}\n{readers.join("\n")}\n\n{audit_table(audit).stdout}" }
+}
