@@ -1,8 +1,8 @@
-// Accounts for every block that the readers consume. It only watches a run's events, so it has no
+// Accounts for every block that the readers consume. It only watches a run's steps, so it has no
 // way to change them.
 import ./blocks { Accepted, Attempt, Manifest, ReaderId }
 import ./protocol { ToReader }
-import ./simulation { Event }
+import ./simulation { Step }
 import ./tally { Tally }
 
 // A block is `merged` if it's consumed from a chunk. The rest are the causes for an original.
@@ -36,16 +36,20 @@ type Account {
 
 pub fn Audit.new(readers: Size) -> Audit { Audit { histories: List.filled(readers, History {}) } }
 
-pub fn Audit.see(edit self, event: Event) {
-  match event {
+pub fn Audit.see(edit self, step: Step) {
+  match step.event {
     :loss(_, :to_merger(_, :push(block))) => @histories[block.reader].lost.add(block.attempt)
     :arrival(_, :to_merger(_, :push(block))) | :miss(_, :to_merger(_, :push(block))) => {
       edit history = @histories[block.reader]
       _ = history.reached_after.get_or_insert(block.attempt, history.seals_begun)
     }
-    :sealing(reader) => @histories[reader].seals_begun += 1
     :arrival(_, :to_reader(reader, message)) => @see_pickup(reader, message)
     else => {}
+  }
+
+  // This comes second, since a push that fills its file is in time for the seal that it begins.
+  for action in step.actions {
+    if action.seal_begun() is some(reader) { @histories[reader].seals_begun += 1 }
   }
 }
 

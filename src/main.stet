@@ -199,9 +199,9 @@ fn main() -> u8 {
 
 fn compare_runs(options: Options, scenario: Scenario) {
   var audit: Audit? = if options.audit { Audit(scenario.job.readers) } else { none }
-  merged = simulation.run(scenario, (now, event) => {
-    if edit audit is some(watching) { watching.see(event) }
-    if options.trace and tracing.line(now, event) is some(line) { Console.print(line) }
+  merged = simulation.run(scenario, step => {
+    if edit audit is some(watching) { watching.see(step) }
+    if options.trace and tracing.line(step.at, step.event) is some(line) { Console.print(line) }
   })
 
   if options.trace { Console.print("") }
@@ -214,7 +214,7 @@ fn compare_runs(options: Options, scenario: Scenario) {
   }
 
   unmerged =
-    simulation.run(Scenario { ..scenario, job: Job { ..scenario.job, mergers: 0 } }, (_, _) => {})
+    simulation.run(Scenario { ..scenario, job: Job { ..scenario.job, mergers: 0 } }, _ => {})
   check_totals(unmerged, scenario)
   if merged.totals != unmerged.totals { panic("merging changed a total") }
 

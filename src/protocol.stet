@@ -69,6 +69,11 @@ pub type Action =
   | write(blocks: Size, done: Message)  // The node gets `done`, unless it crashes first.
   | read(Read, reply: Message)          // The reply is sent once the disk has done the read.
 
+// The reader whose file begins to seal, if this action is that file's last write.
+pub fn Action.seal_begun(self) -> ReaderId? {
+  if self is :write(_, :to_merger(_, :seal_stored(reader))) { reader } else { none }
+}
+
 pub type Outbox = List<Action>
 
 // The actions that a node added to its outbox.

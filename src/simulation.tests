@@ -135,10 +135,10 @@ fn Census.check(self, outcome: Outcome) {
 fn run_checked(scenario: Scenario) -> Outcome {
   var witness = Witness {}, outages = Outages { scenario }
   var census = Census {}
-  outcome = run(scenario, (now, event) => {
-    witness.see(event)
-    outages.see(now, event)
-    census.see(event)
+  outcome = run(scenario, step => {
+    witness.see(step.event)
+    outages.see(step.at, step.event)
+    census.see(step.event)
   })
 
   census.check(outcome)
@@ -195,8 +195,8 @@ test "each merger goes on crashing, at the same rate, for as long as the job las
   var counts = List.filled(small_job.mergers, 0)
   outcome = run(
     Scenario { job: small_job, workload: Workload { seed: each(0..4) }, crashes },
-    (_, event) => {
-      if event is :crash(merger) { counts[merger] += 1 }
+    step => {
+      if step.event is :crash(merger) { counts[merger] += 1 }
     },
   )
 
@@ -290,14 +290,12 @@ test "a message that the network loses is seen as a loss" {
 
 test "the end of a write from before a crash doesn't finish a later one" {
   var cluster = idle_cluster()
-  cluster.deliver(:to_merger(0, :seal(0, none)))
-  cluster.handle(:crash(0))
-  expect cluster.advance() == :restart(0)
-  cluster.handle(:restart(0))
-  cluster.deliver(:to_merger(0, :seal(0, none)))
+  _ = cluster.deliver(:to_merger(0, :seal(0, none)))
+  _ = cluster.handle(:crash(0))
+  expect cluster.step().event == :restart(0)
+  _ = cluster.deliver(:to_merger(0, :seal(0, none)))
   for phase in [Phase.sealing, :sealed] {
-    event = cluster.advance()
-    cluster.handle(event)
+    _ = cluster.step()
     expect cluster.mergers[0].files[0].phase == phase
   }
 }
@@ -312,10 +310,11 @@ test "a watcher sees a file begin to seal when it fills, and again when it's ask
     faults: NetworkFaults { duplicates: 100.0 },
   }
 
-  var previous: Event? = none, triggers = List<Message>()
-  _ = run(scenario, (_, event) => {
-    if event is :sealing(0) and previous is some(:arrival(_, message)) { triggers.push(message) }
-    previous = event
+  var triggers = List<Message>()
+  _ = run(scenario, step => {
+    for action in step.actions {
+      if action.seal_begun() == 0 and step.event is :arrival(_, message) { triggers.push(message) }
+    }
   })
 
   expect triggers is [:to_merger(0, :push(_)), :to_merger(0, :seal(0, none))]
@@ -391,7 +390,7 @@ test "every rule holds under any mix of faults, and a seed repeats its run" (
   trouble: Trouble,
 ) {
   scenario = scenario_of(seed, shape, trouble)
-  expect run_checked(scenario) == run(scenario, (_, _) => {})
+  expect run_checked(scenario) == run(scenario, _ => {})
 }
 
 // Scripted times are near each other and the job's own, so that they often race or tie.
@@ -479,8 +478,8 @@ fn Scenario.without_merging(self) -> Scenario {
 
 // Returns the attempts that both runs accept.
 fn check_one_answer(scenario: Scenario) -> Accepted {
-  merged = run(scenario, (_, _) => {})
-  unmerged = run(scenario.without_merging(), (_, _) => {})
+  merged = run(scenario, _ => {})
+  unmerged = run(scenario.without_merging(), _ => {})
   expect merged.accepted == unmerged.accepted and merged.totals == unmerged.totals
   expect merged.attempts == unmerged.attempts
   merged.accepted
@@ -526,14 +525,11 @@ fn Cluster.is_open(self, reader: ReaderId) -> Bool {
 }
 
 fn transcribe(scenario: Scenario) -> Transcript {
-  var cluster = Cluster(scenario), transcript = Transcript {}
-  for merger in 0..scenario.job.mergers { cluster.schedule_outages(merger) }
-  cluster.deliver(:to_coordinator(:begin))
+  var cluster = Cluster.start(scenario), transcript = Transcript {}
   while cluster.coordinator.totals() is none {
     were_open = List.filled_by(scenario.job.readers, reader => cluster.is_open(reader))
     before = cluster.readers.map(reader => reader.counts().blocks_from_originals)
-    event = cluster.advance()
-    cluster.handle(event)
+    event = cluster.step().event
     for reader, was_open in were_open {
       if was_open and not cluster.is_open(reader) {
         transcript.last_seal[reader] = transcript.events.size
@@ -589,7 +585,7 @@ fn Transcript.cause(self, block: Block) -> Column {
 // Returns the columns that have any blocks.
 fn check_audit(scenario: Scenario) -> List<Column> {
   var audit = Audit(scenario.job.readers), used = List<Column>()
-  expect run(scenario, (_, event) => audit.see(event)) == run(scenario, (_, _) => {})
+  expect run(scenario, step => audit.see(step)) == run(scenario, _ => {})
 
   transcript = transcribe(scenario)
   for reader, pickup in transcript.pickups {
@@ -700,15 +696,22 @@ test "on busy jobs some files are swept, and some seal themselves too early for 
   expect swept > 0 and spoiled > 0
 }
 
+type Merging = event(Event) | seal_begun(ReaderId)
+
 // The pushes, writes, seals and crashes up to the first reader's start, with their times.
-fn merging_of(scenario: Scenario) -> (List<(Duration, Event)>, Outcome) {
-  var events = List<(Duration, Event)>(), has_started = false
-  outcome = run(scenario, (now, event) => {
+fn merging_of(scenario: Scenario) -> (List<(Duration, Merging)>, Outcome) {
+  var events = List<(Duration, Merging)>(), has_started = false
+  outcome = run(scenario, step => {
+    event = step.event
     if event is :arrival(_, :to_reader(_, _)) { has_started = true }
     is_push = event is :arrival(_, message) | :loss(_, message) | :miss(_, message)
       and message is :to_merger(_, :push(_))
-    if not has_started and (is_push or event is :disk_done(_, _) | :sealing(_) | :crash(_)) {
-      events.push((now, event))
+    if not has_started and (is_push or event is :disk_done(_, _) | :crash(_)) {
+      events.push((step.at, :event(event)))
+    }
+
+    for reader in step.actions.filter_map(action => action.seal_begun()) {
+      if not has_started { events.push((step.at, :seal_begun(reader))) }
     }
   })
 
@@ -742,13 +745,10 @@ data PushLog { fates: List<PushFate> = [], first_start: Duration? = none, end: D
 fn Cluster.pushes_taken(self) -> Int { @mergers.sum(merger => merger.pushes.merged) }
 
 fn log_pushes(scenario: Scenario) -> PushLog {
-  var cluster = Cluster(scenario), log = PushLog {}, excused = Set<Size>()
-  for merger in 0..scenario.job.mergers { cluster.schedule_outages(merger) }
-  cluster.deliver(:to_coordinator(:begin))
+  var cluster = Cluster.start(scenario), log = PushLog {}, excused = Set<Size>()
   while cluster.coordinator.totals() is none {
     taken_before = cluster.pushes_taken()
-    event = cluster.advance()
-    cluster.handle(event)
+    event = cluster.step().event
     if event is :arrival(_, :to_reader(_, _)) { log.first_start = log.first_start else cluster.now }
     if event is :crash(merger) and log.first_start is not none { excused.add(merger) }
     if event is :arrival(_, message) | :loss(_, message) | :miss(_, message)

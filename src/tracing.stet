@@ -11,7 +11,7 @@ pub fn line(now: Duration, event: Event) -> Text? {
       "{try describe_delivery(sender, message)} (lost)"
     :crash(merger) => "merger {merger} crashes"
     :restart(merger) => "merger {merger} restarts"
-    :timer(_) | :disk_done(_, _) | :sealing(_) => return none
+    :timer(_) | :disk_done(_, _) => return none
   }
 
   "{now.float_seconds().to_fixed(4).pad_start(9)}  {description}"
