@@ -9,7 +9,7 @@ import ./merger { Merger, PushCounts }
 import ./network { Network, NetworkFaults, Traffic }
 import ./protocol { Action, Message, Node, Outbox }
 import ./reader { PickupCounts, Reader }
-import ./script { Script }
+import ./script { Outages, Script }
 import ./worker { Worker }
 import ./workload { Stream, Workload }
 
@@ -102,7 +102,7 @@ fn Cluster.new(scenario: Scenario) -> Cluster {
 
 fn Cluster.start(scenario: Scenario) -> Cluster {
   var cluster = Cluster(scenario)
-  for merger in 0..scenario.job.mergers { cluster.schedule_outages(merger) }
+  for merger in 0..scenario.job.mergers { cluster.schedule_outages(merger, :started) }
   _ = cluster.deliver(:to_coordinator(:begin))
   cluster
 }
@@ -143,29 +143,37 @@ fn Cluster.handle(edit self, event: Event) -> Outbox {
       @mergers[merger].crash()
       @drives.get_or_insert_by(:merger(merger), () => Drive()).crash()
       @mergers_down.add(merger)
-      if not @script.outages.has(merger) { @schedule(@crashes.downtime, :restart(merger)) }
+      @schedule_outages(merger, :crashed)
     }
     :restart(merger) => {
       _ = @mergers_down.swap_remove(merger)
-      if not @script.outages.has(merger) { @schedule_crash(merger) }
+      @schedule_outages(merger, :restarted)
     }
   }
 
   []
 }
 
-// At the job's start, schedules all of a merger's scripted crashes, or else its first random one.
-fn Cluster.schedule_outages(edit self, merger: Size) {
-  script = copy @script
-  outages = script.outages.get(merger) else return @schedule_crash(merger)
-  for (start, end) in outages.pairs() {
-    @schedule(start, :crash(merger))
-    @schedule(end, :restart(merger))
-  }
-}
+// What has just happened to a merger.
+type Milestone = started | crashed | restarted
 
-fn Cluster.schedule_crash(edit self, merger: Size) {
-  if @crashes.uptime(edit @crash_rng) is some(uptime) { @schedule(uptime, :crash(merger)) }
+// Scripted outages are all scheduled at the start, which puts them ahead of any message or write
+// that's due at the same time. Drawn ones never run out, so each crash or restart leads to the
+// next.
+fn Cluster.schedule_outages(edit self, merger: Size, milestone: Milestone) {
+  script = copy @script
+  scripted: read Outages? = script.outages.get(merger)
+  match (scripted, milestone) {
+    (some(outages), :started) => for (start, end) in outages.pairs() {
+      @schedule(start, :crash(merger))
+      @schedule(end, :restart(merger))
+    }
+    (some(_), :crashed | :restarted) => {}
+    (none, :started | :restarted) => if @crashes.uptime(edit @crash_rng) is some(uptime) {
+      @schedule(uptime, :crash(merger))
+    }
+    (none, :crashed) => @schedule(@crashes.downtime, :restart(merger))
+  }
 }
 
 fn Cluster.deliver(edit self, message: Message) -> Outbox {

@@ -86,15 +86,15 @@ fn Witness.check_pickup(self, job: Job, reader: ReaderId, pickup: PickupCounts) 
 }
 
 // What an onlooker has seen of the mergers' crashes.
-type Outages { scenario: Scenario, down_since: Map<Size, Duration> = Map(), count: Int = 0 }
+type Downtimes { scenario: Scenario, down_since: Map<Size, Duration> = Map(), count: Int = 0 }
 
-fn Outages.restart_time(self, merger: Size, crashed: Duration) -> Duration {
+fn Downtimes.restart_time(self, merger: Size, crashed: Duration) -> Duration {
   scripted =
     @scenario.workload.script.outages.get(merger) else return crashed + @scenario.crashes.downtime
   scripted.get(crashed) else panic("a merger has only its scripted crashes")
 }
 
-fn Outages.see(edit self, now: Duration, event: Event) {
+fn Downtimes.see(edit self, now: Duration, event: Event) {
   for merger, since in @down_since { expect since <= now <= @restart_time(merger, since) }
   match event {
     :crash(merger) => {
@@ -133,7 +133,7 @@ fn Census.check(self, outcome: Outcome) {
 }
 
 fn run_checked(scenario: Scenario) -> Outcome {
-  var witness = Witness {}, outages = Outages { scenario }
+  var witness = Witness {}, outages = Downtimes { scenario }
   var census = Census {}
   outcome = run(scenario, step => {
     witness.see(step.event)
@@ -255,7 +255,7 @@ test "another seed crashes the mergers at other times" {
   crashes = Crashes { per_hour: 60.0 }
   times = [1, 2].map(seed => {
     var cluster = Cluster(Scenario { job: small_job, workload: Workload { seed }, crashes })
-    cluster.schedule_crash(0)
+    cluster.schedule_outages(0, :started)
     expect cluster.advance() == :crash(0)
     cluster.now
   })
@@ -278,6 +278,22 @@ test "timers go off on time, and those that tie go in the order that they were s
   for (reader, due) in [(1, 1s), (2, 1s), (3, 1s), (0, 24h)] {
     expect cluster.advance() == :timer(reminder(reader))
     expect cluster.now == due
+  }
+}
+
+test "a merger's scripted crashes and restarts come before anything else that's due then" {
+  var script = Script()
+  for start in [1s, 3s] { script.add(:crash(0, start, 1s)) }
+  var cluster =
+    Cluster(Scenario { job: small_job, workload: Workload { seed: 1, script: Frozen.of(script) } })
+  cluster.schedule_outages(0, :started)
+  for delay in [1s, 2s, 3s, 4s] {
+    cluster.perform(:coordinator, :set_timer(delay, reminder(0)))
+  }
+
+  for event in [Event.crash(0), :restart(0), :crash(0), :restart(0)] {
+    expect cluster.step().event == event
+    expect cluster.step().event == :timer(reminder(0))
   }
 }
 
