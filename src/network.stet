@@ -1,9 +1,9 @@
 // The simulated network, which may lose, repeat or hold up any message.
 import random
-import ./blocks { ReaderId }
 import ./protocol { Message, Node }
 import ./script { PushFault }
-import ./workload { Percent, PercentBelow100, Stream }
+import ./streams { MessageStreams }
+import ./workload { Percent, PercentBelow100 }
 
 const near_latency = 100us
 const far_latency = 1ms
@@ -17,69 +17,63 @@ pub data NetworkFaults {
 
 pub data Traffic { sent: Int = 0, lost: Int = 0, duplicated: Int = 0, late: Int = 0 }
 
-// The messages in a lane draw their faults in turn from its own random stream, so they disturb no
-// other lane's.
-type Lane =
-  // All that a job without mergers sends. This lane alone decides which attempts are accepted.
-  | job
-  // These are the same with a sweep as without, even after the readers start.
-  | pushes
-  // One file's seal and chunks. A sweep changes only what's sent once that file is sealed.
-  | file(ReaderId)
-  | sweeps
-
-fn lane_of(message: Message) -> Lane {
-  match message {
-    :to_merger(_, :push(_)) => :pushes
-    :to_merger(_, :sweep_for(_)) | :to_coordinator(:ask_accepted(_)) => :sweeps
-    :to_merger(_, :seal(reader, _) | :fetch_chunk(reader, _))
-      | :to_coordinator(:sealed(reader, _))
-      | :to_reader(reader, :chunk(_, _)) => :file(reader)
-    else => :job
-  }
-}
-
 pub type Network {
   faults: NetworkFaults,
-  job_rng: random.Rng,
-  push_rng: random.Rng,
-  file_rngs: List<random.Rng>,  // indexed by reader
-  sweep_rng: random.Rng,
+  streams: MessageStreams,
   pub readonly traffic: Traffic = Traffic {},
 }
 
 pub fn Network.new(seed: Int, faults: NetworkFaults, readers: Size) -> Network {
-  var files = Stream.files.rng(seed)
-  file_seed = files.next()
-  Network {
-    faults,
-    job_rng: Stream.network.rng(seed),
-    push_rng: Stream.pushes.rng(seed),
-    file_rngs: List.filled_by(readers, reader => random.stream(file_seed, reader)),
-    sweep_rng: Stream.sweeps.rng(seed),
+  Network { faults, streams: streams.for_messages(seed, readers) }
+}
+
+// The stream that a message draws its delays and faults from, or none if it's never sent. Nothing
+// about merging may draw from the job's, or merging would change the totals. So this has no
+// `else`, and a new message has to be given its stream.
+fn stream_of(all: MessageStreams, message: Message) -> edit random.Rng? {
+  match message {
+    :to_coordinator(body) => match body {
+      :finished(_) | :total(_, _) => all.job
+      :sealed(reader, _) => all.files[reader]
+      :ask_accepted(_) => all.sweeps
+      :begin | :attempt_overdue(_) | :seal_due(_, _) | :total_overdue(_) => none
+    }
+    :to_worker(_, body) => match body {
+      :run(_) | :acknowledged(_) | :fetch_original(_, _) => all.job
+      :computed(_) | :output_stored(_) | :report_due(_) => none
+    }
+    :to_merger(_, body) => match body {
+      :push(_) => all.pushes
+      :seal(reader, _) | :fetch_chunk(reader, _) => all.files[reader]
+      :sweep_for(_) => all.sweeps
+      :chunk_stored(_, _) | :seal_stored(_) => none
+    }
+    :to_reader(reader, body) => match body {
+      :start(_, _) | :original(_) => all.job
+      :chunk(_, _) => all.files[reader]
+      :fetch_overdue(_, _) => none
+    }
   }
 }
 
 // Returns how long each copy of a message takes to arrive. There are no copies if it's lost.
 pub fn Network.transmit(edit self, sender: Node, message: Message) -> List<Duration> {
-  edit rng = match lane_of(message) {
-    :job => @job_rng
-    :pushes => @push_rng
-    :file(reader) => @file_rngs[reader]
-    :sweeps => @sweep_rng
-  }
-
+  edit rng =
+    stream_of(edit @streams, message) else panic("a timer's or a disk's message is never sent")
   latency = if are_near(sender, message.recipient()) { near_latency } else { far_latency }
   @faults.draw_delays(latency, edit rng, edit @traffic)
 }
 
 // Like `transmit`, for a push whose fault a script gives. None of the rates applies to it.
 pub fn Network.transmit_scripted(edit self, fault: PushFault) -> List<Duration> {
-  var rng = copy @push_rng, uncounted = Traffic {}
-  usual = NetworkFaults {}.draw_delays(far_latency, edit rng, edit @traffic)[0]
+  // The push is counted and timed as on a network with no faults. That can use up more or fewer
+  // numbers than the real rates would, so it draws from a copy of the stream.
+  var spare_rng = copy @streams.pushes
+  usual = NetworkFaults {}.draw_delays(far_latency, edit spare_rng, edit @traffic)[0]
 
-  // Its random faults are drawn and dropped, so that the pushes after it keep theirs.
-  _ = @faults.draw_delays(far_latency, edit @push_rng, edit uncounted)
+  // The stream itself moves on as for any push, so that the pushes after it keep their faults.
+  var uncounted = Traffic {}
+  _ = @faults.draw_delays(far_latency, edit @streams.pushes, edit uncounted)
 
   match fault {
     :lose => []

@@ -10,8 +10,9 @@ import ./network { Network, NetworkFaults, Traffic }
 import ./protocol { Action, Message, Node, Outbox }
 import ./reader { PickupCounts, Reader }
 import ./script { Outages, Script }
+import ./streams
 import ./worker { Worker }
-import ./workload { Stream, Workload }
+import ./workload { Workload }
 
 // The longest Duration, about 36,000 years. Any later time is clamped to it.
 const end_of_time = 1us * (1 << 60)
@@ -96,7 +97,7 @@ fn Cluster.new(scenario: Scenario) -> Cluster {
     script: scenario.workload.script,
     network: Network(scenario.workload.seed, scenario.faults, job.readers),
     crashes: scenario.crashes,
-    crash_rng: Stream.crashes.rng(scenario.workload.seed),
+    crash_rng: streams.for_crashes(scenario.workload.seed),
   }
 }
 
@@ -215,8 +216,9 @@ fn Cluster.use_disk(edit self, node: Node, take operation: Operation) {
 }
 
 fn Cluster.time_disk_operation(edit self, node: Node) {
-  duration = @drives[node].current_duration() else return
-  @schedule(duration, :disk_done(node, @drives[node].crashes))
+  drive = @drives[node]
+  duration = drive.current_duration() else return
+  @schedule(duration, :disk_done(node, drive.crashes))
 }
 
 fn Cluster.finish_disk_operation(edit self, node: Node) -> Outbox {

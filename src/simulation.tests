@@ -299,8 +299,9 @@ test "a merger's scripted crashes and restarts come before anything else that's 
 
 test "a message that the network loses is seen as a loss" {
   var cluster = idle_cluster(NetworkFaults { loss: 99.999 })
-  cluster.perform(:worker(0), :send(reminder(0)))
-  expect cluster.advance() == :loss(:worker(0), reminder(0))
+  total: Message = :to_coordinator(:total(0, 5))
+  cluster.perform(:reader(0), :send(total))
+  expect cluster.advance() == :loss(:reader(0), total)
   expect cluster.agenda.size == 0
 }
 

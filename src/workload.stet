@@ -1,18 +1,13 @@
 // The viewing log, and how each attempt to process it goes. Both follow from the script and the
 // seed alone, so they don't depend on what the network does.
-import random
 import ./blocks { Attempt, ReaderId }
 import ./script { Script }
+import ./streams
 
 pub type Percent = F64 where 0.0 <= it <= 100.0, "has to be from 0 to 100"
 
 // For a failure that would stop a job from ever finishing if it happened every time.
 pub type PercentBelow100 = F64 where 0.0 <= it < 100.0, "has to be at least 0 and less than 100"
-
-// Each use of randomness has its own stream, so that changing one doesn't disturb the others.
-pub type Stream = log | attempts | network | crashes | sweeps | pushes | files
-
-pub fn Stream.rng(self, seed: Int) -> random.Rng { random.stream(seed, Int(self)) }
 
 const straggler_slowdown = 5
 
@@ -36,7 +31,7 @@ pub fn Workload.minutes(self, attempt: Attempt, reader: ReaderId) -> Size {
 
   if @script.minutes.get(attempt) is some(scripted) { return scripted[reader] }
 
-  var rng = @rng_for(:log, attempt.producer, reader)
+  var rng = streams.for_minutes(@seed, attempt.producer, reader)
   rng.between(1, 600) + attempt.number * rng.between(1, 30)
 }
 
@@ -52,18 +47,12 @@ pub fn Workload.fate(self, attempt: Attempt, readers: Size) -> Fate {
 }
 
 fn Workload.draw_fate(self, attempt: Attempt, readers: Size) -> Fate {
-  var rng = @rng_for(:attempts, attempt.producer, attempt.number)
+  var rng = streams.for_fate(@seed, attempt)
   usual = Duration.from_ms(rng.between(1_000, 3_000))
   Fate {
     duration: if rng.chance(@stragglers / 100.0) { usual * straggler_slowdown } else { usual },
     dies_after: if rng.chance(@task_failures / 100.0) { rng.between(0, readers) } else { none },
   }
-}
-
-fn Workload.rng_for(self, stream: Stream, first: Int, second: Int) -> random.Rng {
-  var outer = stream.rng(@seed)
-  var inner = random.stream(outer.next(), first)
-  random.stream(inner.next(), second)
 }
 
 test "a later attempt always finds more minutes" (
