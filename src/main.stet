@@ -1,6 +1,7 @@
 // premerge [OPTIONS]
 //
-// Simulates one job twice, with mergers and without, and reports its totals and what merging saved.
+// Simulates a job, and prints its totals. The report compares it with a second run that has no
+// mergers, while --audit accounts for each block of the one run.
 import cli
 import io
 import system
@@ -11,7 +12,7 @@ import ./job { Count, Job }
 import ./network { NetworkFaults }
 import ./report
 import ./script_parser { BadLine }
-import ./simulation { OutOfTime, Outcome, Scenario }
+import ./simulation { OutOfTime, Outcome, Scenario, Step }
 import ./tracing
 import ./workload { Percent, PercentBelow100, Workload }
 
@@ -149,10 +150,6 @@ fn matches_log(outcome: Outcome, scenario: Scenario) -> Bool {
   true
 }
 
-fn check_totals(outcome: Outcome, scenario: Scenario) {
-  if not matches_log(outcome, scenario) { panic("a total doesn't match the viewing log") }
-}
-
 // Nothing is reported about a run until its totals have matched the log.
 claim before report.by_reader(outcome) { matches_log(outcome, _) returned true }
 
@@ -187,7 +184,7 @@ fn main() -> u8 {
     }
   }
 
-  compare_runs(options, scenario) catch OutOfTime(_) {
+  print_results(options, scenario) catch OutOfTime(_) {
     return io.report(
       1,
       "premerge: the job outlasts the simulated clock, which ends at about 36,000 years",
@@ -197,27 +194,43 @@ fn main() -> u8 {
   0
 }
 
-fn compare_runs(options: Options, scenario: Scenario) {
-  var audit: Audit? = if options.audit { Audit(scenario.job.readers) } else { none }
-  merged = simulation.run(scenario, step => {
-    if edit audit is some(watching) { watching.see(step) }
-    if options.trace and tracing.line(step.at, step.event) is some(line) { Console.print(line) }
-  })
-
-  if options.trace { Console.print("") }
-  check_totals(merged, scenario)
-
-  if audit is some(finished) {
-    if options.by_reader { Console.print(report.by_reader(merged)) }
-    Console.print(report.audit_table(merged, finished))
-    return
+fn print_results(options: Options, scenario: Scenario) {
+  (outcome, results) = if options.audit {
+    audit_run(scenario, options.trace)
+  } else {
+    compare_runs(scenario, options.trace)
   }
 
-  unmerged =
-    simulation.run(Scenario { ..scenario, job: Job { ..scenario.job, mergers: 0 } }, _ => {})
-  check_totals(unmerged, scenario)
+  if options.by_reader { Console.print(report.by_reader(outcome)) }
+  Console.print(results)
+}
+
+// Returns how the job ended, and the audit's table.
+fn audit_run(scenario: Scenario, is_traced: Bool) -> (Outcome, Text) {
+  var audit = Audit(scenario.job.readers)
+  outcome = run_checked(scenario, is_traced, step => audit.see(step))
+  (outcome, report.audit_table(outcome, audit))
+}
+
+// Returns how the job ended with its mergers, and the report on what they saved.
+fn compare_runs(scenario: Scenario, is_traced: Bool) -> (Outcome, Text) {
+  merged = run_checked(scenario, is_traced, _ => {})
+  without_mergers = Scenario { ..scenario, job: Job { ..scenario.job, mergers: 0 } }
+  unmerged = run_checked(without_mergers, is_traced: false, _ => {})
   if merged.totals != unmerged.totals { panic("merging changed a total") }
 
-  if options.by_reader { Console.print(report.by_reader(merged)) }
-  Console.print(report.summary(merged, unmerged))
+  (merged, report.summary(merged, unmerged))
+}
+
+// Runs the job once, and panics unless its totals match the log.
+fn run_checked(scenario: Scenario, is_traced: Bool, watch: fn(Step)) -> Outcome {
+  outcome = simulation.run(scenario, step => {
+    watch(step)
+    if is_traced and tracing.line(step.at, step.event) is some(line) { Console.print(line) }
+  })
+
+  if is_traced { Console.print("") }
+  if not matches_log(outcome, scenario) { panic("a total doesn't match the viewing log") }
+
+  outcome
 }

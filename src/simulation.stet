@@ -77,8 +77,9 @@ type Cluster {
   // Nothing happens on a clock that has stopped, where every delay would take no time.
   claim @now + 1us > @now
 
-// Runs until the coordinator has every total. `watch` sees each step once it has been taken.
-pub fn run<E>(scenario: Scenario, watch: fn(Step) fails E) -> Outcome {
+// Runs until the coordinator has every total. `watch` sees each step once it has been taken. It's
+// `simd` because the agenda's events are large, and wide registers move them faster.
+pub simd fn run<E>(scenario: Scenario, watch: fn(Step) fails E) -> Outcome {
   var cluster = Cluster.start(scenario)
   loop {
     if cluster.coordinator.totals() is some(totals) { return cluster.outcome(totals) }
