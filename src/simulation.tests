@@ -1,17 +1,9 @@
 // These tests watch a whole job's messages from outside, and check each rule in NOTES.md.
 import ./audit { Audit, Column }
 import ./blocks { Attempt, Block, Manifest, ReaderId }
+import ./jobs/scenarios { DrawnJob, small_job, with_sweep }
 import ./merged_file { Phase }
-import ./script { Instruction, Minutes }
-
-const small_job = Job {
-  producers: 20,
-  readers: 3,
-  workers: 2,
-  mergers: 2,
-  chunk_size: 4,
-  seal_wait: 1s,
-}
+import ./script { Instruction }
 
 // What an onlooker has seen, in messages that arrived or were lost.
 type Witness {
@@ -337,120 +329,9 @@ test "a watcher sees a file begin to seal when it fills, and again when it's ask
   expect triggers is [:to_merger(0, :push(_)), :to_merger(0, :seal(0, none))]
 }
 
-type Few = Int where 1 <= it <= 4
-type FewOrNone = Int where 0 <= it <= 3
-type Producers = Int where 1 <= it <= 30
-
-table Often  | percent: F64 {
-  not_at_all | 0.0
-  seldom     | 5.0
-  usually    | 60.0
-}
-
-table Reliability | crashes_per_hour: F64 | downtime: Duration {
-  solid           | 0.0                   | 0s
-  flickering      | 20_000.0              | 5ms
-  flaky           | 1_000.0               | 2s
-  mortal          | 300.0                 | 1000h
-}
-
-data Shape {
-  producers: Producers,
-  readers: Few,
-  workers: Few,
-  mergers: FewOrNone,
-  chunk_size: Few,
-  seal_wait_seconds: FewOrNone,
-  sweep: Bool,
-}
-
-data Trouble {
-  stragglers: Often,
-  task_failures: Often,
-  loss: Often,
-  duplicates: Often,
-  late: Often,
-  mergers: Reliability,
-}
-
-fn scenario_of(seed: Int, shape: Shape, trouble: Trouble) -> Scenario {
-  Scenario {
-    job: Job {
-      producers: shape.producers,
-      readers: shape.readers,
-      workers: shape.workers,
-      mergers: shape.mergers,
-      chunk_size: shape.chunk_size,
-      seal_wait: 1s * shape.seal_wait_seconds,
-      sweep: shape.sweep,
-    },
-    workload: Workload {
-      seed,
-      stragglers: trouble.stragglers.percent,
-      task_failures: trouble.task_failures.percent,
-    },
-    faults: NetworkFaults {
-      loss: trouble.loss.percent,
-      duplicates: trouble.duplicates.percent,
-      late: trouble.late.percent,
-    },
-    crashes: Crashes {
-      per_hour: trouble.mergers.crashes_per_hour,
-      downtime: trouble.mergers.downtime,
-    },
-  }
-}
-
-test "every rule holds under any mix of faults, and a seed repeats its run" (
-  seed: Int,
-  shape: Shape,
-  trouble: Trouble,
-) {
-  scenario = scenario_of(seed, shape, trouble)
+test "every rule holds under any mix of faults, and a seed repeats its run" (drawn: DrawnJob) {
+  scenario = drawn.unscripted()
   expect run_checked(scenario) == run(scenario, _ => {})
-}
-
-// Scripted times are near each other and the job's own, so that they often race or tie.
-table Span  | duration: Duration {
-  instant   | 0s
-  tiny      | 5ms
-  second    | 1s
-  just_over | 1_010ms
-  medium    | 3s
-  long      | 6s
-  endless   | 1000h
-}
-
-// Its numbers are wrapped to fit the job.
-data Line { kind: LineKind, who: FewOrNone, is_retry: Bool, target: FewOrNone, span: Span }
-
-type LineKind = minutes(Minutes) | takes | dies | lose | delay | repeat | crash(start: Span)
-
-fn Line.instruction(self, job: Job) -> Instruction? {
-  attempt = Attempt { producer: @who % job.producers, number: if @is_retry { 1 } else { 0 } }
-  reader = @target % job.readers
-  match @kind {
-    :minutes(most) =>
-      :minutes(attempt, List.filled_by(job.readers, index => Minutes(most / (index + 1))))
-    :takes => :takes(attempt, @span.duration)
-    :dies => :dies(attempt, @target % (job.readers + 1))
-    :lose => :push(attempt, reader, :lose)
-    :delay => :push(attempt, reader, :delay(@span.duration))
-    :repeat => :push(attempt, reader, :repeat(@span.duration))
-    :crash(start) => :crash(try job.merger_of(reader), start.duration + 1s * @who, @span.duration)
-  }
-}
-
-// Adds the lines that don't clash to the scenario's script, and returns them.
-fn Scenario.follow(edit self, lines: [Line]) -> List<Instruction> {
-  var script = Script(), followed = List<Instruction>()
-  for instruction in lines.filter_map(line => line.instruction(@job)) {
-    script.add(instruction) catch _ { continue }
-    followed.push(instruction)
-  }
-
-  @workload.script = Frozen.of(script)
-  followed
 }
 
 fn minutes_by(instructions: [Instruction], seed: Int, attempt: Attempt, reader: ReaderId) -> Int {
@@ -462,17 +343,16 @@ fn minutes_by(instructions: [Instruction], seed: Int, attempt: Attempt, reader: 
 }
 
 test "every rule holds under any script, and the totals are the accepted attempts' minutes" (
-  seed: Int,
-  shape: Shape,
-  trouble: Trouble,
-  lines: List<Line>,
+  drawn: DrawnJob,
 ) {
-  var scenario = scenario_of(seed, shape, trouble)
-  instructions = scenario.follow(lines)
+  scenario = drawn.scenario()
+  instructions = drawn.instructions()
   outcome = run_checked(scenario)
-  accepted = List.filled_by(shape.producers, producer => outcome.accepted.attempt_of(producer))
+  accepted =
+    List.filled_by(scenario.job.producers, producer => outcome.accepted.attempt_of(producer))
   for reader, total in outcome.totals {
-    expect total == accepted.sum(attempt => minutes_by(instructions, seed, attempt, reader))
+    expect total
+      == accepted.sum(attempt => minutes_by(instructions, scenario.workload.seed, attempt, reader))
   }
 
   for instruction in instructions {
@@ -503,14 +383,9 @@ fn check_one_answer(scenario: Scenario) -> Accepted {
 }
 
 test "merging changes no accepted attempt and no total, under any script and any faults" (
-  seed: Int,
-  shape: Shape,
-  trouble: Trouble,
-  lines: List<Line>,
+  drawn: DrawnJob,
 ) {
-  var scenario = scenario_of(seed, shape, trouble)
-  _ = scenario.follow(lines)
-  _ = check_one_answer(scenario)
+  _ = check_one_answer(drawn.scenario())
 }
 
 test "merging changes no accepted attempt when each producer has two that finish together" {
@@ -618,15 +493,8 @@ fn check_audit(scenario: Scenario) -> List<Column> {
   used
 }
 
-test "the audit agrees with a slow model, under any script and any faults" (
-  seed: Int,
-  shape: Shape,
-  trouble: Trouble,
-  lines: List<Line>,
-) {
-  var scenario = scenario_of(seed, shape, trouble)
-  _ = scenario.follow(lines)
-  _ = check_audit(scenario)
+test "the audit agrees with a slow model, under any script and any faults" (drawn: DrawnJob) {
+  _ = check_audit(drawn.scenario())
 }
 
 test "the audit agrees with the model on busy jobs, which use every column" {
@@ -685,14 +553,9 @@ fn check_sweeps(scenario: Scenario) -> (Int, Int) {
 }
 
 test "a sweep takes out just the superseded blocks, under any script and any faults" (
-  seed: Int,
-  shape: Shape,
-  trouble: Trouble,
-  lines: List<Line>,
+  drawn: DrawnJob,
 ) {
-  var scenario = scenario_of(seed, Shape { ..shape, sweep: true }, trouble)
-  _ = scenario.follow(lines)
-  _ = check_sweeps(scenario)
+  _ = check_sweeps(with_sweep(drawn.scenario(), true))
 }
 
 test "on busy jobs some files are swept, and some seal themselves too early for that" {
@@ -736,16 +599,11 @@ fn merging_of(scenario: Scenario) -> (List<(Duration, Merging)>, Outcome) {
 }
 
 test "a sweep changes no push, write or crash before the readers start, and no total" (
-  seed: Int,
-  shape: Shape,
-  trouble: Trouble,
-  lines: List<Line>,
+  drawn: DrawnJob,
 ) {
-  var scenario = scenario_of(seed, Shape { ..shape, sweep: false }, trouble)
-  _ = scenario.follow(lines)
-  (plain_events, plain) = merging_of(scenario)
-  (swept_events, swept) =
-    merging_of(Scenario { ..scenario, job: Job { ..scenario.job, sweep: true } })
+  scenario = drawn.scenario()
+  (plain_events, plain) = merging_of(with_sweep(scenario, false))
+  (swept_events, swept) = merging_of(with_sweep(scenario, true))
   expect swept_events == plain_events
   expect swept.accepted == plain.accepted and swept.totals == plain.totals
 }
@@ -786,23 +644,16 @@ fn log_pushes(scenario: Scenario) -> PushLog {
 
 // Returns the pushes that were compared after the first reader started.
 fn check_same_pushes(scenario: Scenario) -> List<PushFate> {
-  plain = log_pushes(Scenario { ..scenario, job: Job { ..scenario.job, sweep: false } })
-  swept = log_pushes(Scenario { ..scenario, job: Job { ..scenario.job, sweep: true } })
+  plain = log_pushes(with_sweep(scenario, false))
+  swept = log_pushes(with_sweep(scenario, true))
   end = min(plain.end, swept.end)
   fates = plain.fates.filter(fate => fate.at < end)
   expect swept.fates.filter(fate => fate.at < end) == fates
   fates.filter(fate => plain.first_start is some(start) and fate.at > start)
 }
 
-test "a sweep changes no push's time or fate, under any script and any faults" (
-  seed: Int,
-  shape: Shape,
-  trouble: Trouble,
-  lines: List<Line>,
-) {
-  var scenario = scenario_of(seed, shape, trouble)
-  _ = scenario.follow(lines)
-  _ = check_same_pushes(scenario)
+test "a sweep changes no push's time or fate, under any script and any faults" (drawn: DrawnJob) {
+  _ = check_same_pushes(drawn.scenario())
 }
 
 // Generated scenarios seldom have a push that races a repeated request for a seal, while other
