@@ -1,186 +1,9 @@
 // These tests watch a whole job's messages from outside, and check each rule in NOTES.md.
 import ./audit { Audit, Column }
-import ./blocks { Attempt, Block, Manifest, ReaderId }
+import ./blocks { Attempt, Block, ReaderId }
+import ./jobs/onlookers { Witness, run_checked }
 import ./jobs/scenarios { DrawnJob, small_job, with_sweep }
 import ./merged_file { Phase }
-import ./script { Instruction }
-
-// What an onlooker has seen, in messages that arrived or were lost.
-type Witness {
-  // by producer, the attempt that the coordinator heard first
-  first_finished: Map<Size, Size> = Map(),
-  manifests: Map<ReaderId, Manifest> = Map(),
-  // those whose seal, or one of whose chunks, took five requests
-  out_of_tries: Set<ReaderId> = Set(),
-}
-
-fn Witness.see(edit self, event: Event) {
-  if event is :arrival(_, :to_coordinator(:finished(attempt))) {
-    _ = @first_finished.get_or_insert(attempt.producer, attempt.number)
-  }
-
-  if event is :timer(
-    :to_coordinator(:seal_due(reader, 5)) | :to_reader(reader, :fetch_overdue(:chunk(_), 5))
-  ) {
-    @out_of_tries.add(reader)
-  }
-
-  if event is :arrival(_, message) | :loss(_, message) | :miss(_, message) { @check(message) }
-}
-
-fn Witness.is_accepted(self, attempt: Attempt) -> Bool {
-  @first_finished.get(attempt.producer) == attempt.number
-}
-
-fn Witness.check(edit self, message: Message) {
-  match message {
-    // A sealed file never changes.
-    :to_coordinator(:sealed(reader, manifest)) => {
-      listed = Manifest { chunks: manifest.chunks, swept: manifest.swept }
-      expect @manifests.get_or_insert(reader, listed) == listed
-    }
-
-    // Its list of contents is exact.
-    :to_reader(reader, :chunk(index, blocks)) => {
-      expect blocks.map(block => block.attempt) == @manifests[reader].chunks[index]
-      expect blocks.all(block => block.reader == reader)
-    }
-
-    // A reader is given the accepted attempts, and its own list of contents or none.
-    :to_reader(reader, :start(accepted, manifest)) => {
-      expect accepted.numbers.size == @first_finished.size
-      for producer, number in accepted.numbers { expect @first_finished[producer] == number }
-      if manifest is some(listed) { expect listed.chunks == @manifests[reader].chunks }
-    }
-
-    // Nothing from a superseded attempt is ever fetched.
-    :to_merger(_, :fetch_chunk(reader, index)) => {
-      expect @manifests[reader].chunks[index].all(attempt => @is_accepted(attempt))
-    }
-    :to_worker(_, :fetch_original(attempt, _)) => expect @is_accepted(attempt)
-    else => {}
-  }
-}
-
-// A reader uses all that's usable in its file, unless the report says that the file was given up
-// on.
-fn Witness.check_pickup(self, job: Job, reader: ReaderId, pickup: PickupCounts) {
-  if pickup.gave_up_on_merger {
-    expect @out_of_tries.has(reader)
-  } else if job.mergers > 0 {
-    expect @manifests.has(reader)
-    chunks = @manifests[reader].chunks
-    usable = chunks.filter(chunk => chunk.all(attempt => @is_accepted(attempt)))
-    expect pickup.chunks_planned == usable.size
-    expect pickup.chunks_bypassed == chunks.size - usable.size
-    expect pickup.blocks_from_chunks == usable.sum(chunk => chunk.size)
-  }
-}
-
-// What an onlooker has seen of the mergers' crashes.
-type Downtimes { scenario: Scenario, down_since: Map<Size, Duration> = Map(), count: Int = 0 }
-
-fn Downtimes.restart_time(self, merger: Size, crashed: Duration) -> Duration {
-  scripted =
-    @scenario.workload.script.outages.get(merger) else return crashed + @scenario.crashes.downtime
-  scripted.get(crashed) else panic("a merger has only its scripted crashes")
-}
-
-fn Downtimes.see(edit self, now: Duration, event: Event) {
-  for merger, since in @down_since { expect since <= now <= @restart_time(merger, since) }
-  match event {
-    :crash(merger) => {
-      expect not @down_since.has(merger)
-      @down_since[merger] = now
-      @count += 1
-    }
-    :restart(merger) =>
-      expect @down_since.swap_remove(merger) is some(since) and now == @restart_time(merger, since)
-    :arrival(_, :to_merger(merger, _)) => expect not @down_since.has(merger)
-    :miss(_, message) => expect message is :to_merger(merger, _) and @down_since.has(merger)
-    else => {}
-  }
-}
-
-// An onlooker's own count of what the report counts.
-type Census { losses: Int = 0, pushes_received: Int = 0, announced: Set<ReaderId> = Set() }
-
-fn Census.see(edit self, event: Event) {
-  if event is :loss(_, _) | :miss(_, _) { @losses += 1 }
-  if event is :arrival(_, :to_merger(_, :push(_))) { @pushes_received += 1 }
-  if event is :arrival(_, message) | :loss(_, message)
-      and message is :to_coordinator(:sealed(reader, _)) {
-    @announced.add(reader)
-  }
-}
-
-fn Census.check(self, outcome: Outcome) {
-  expect outcome.traffic.lost == @losses
-  expect outcome.pushes.sum(
-    pushes => pushes.merged + pushes.repeated + pushes.too_late + pushes.lost_in_crash
-  ) == @pushes_received
-
-  // An announcement may still be on its way when the job ends.
-  expect @announced.size <= outcome.sealed_files <= outcome.totals.size
-}
-
-fn run_checked(scenario: Scenario) -> Outcome {
-  var witness = Witness {}, outages = Downtimes { scenario }
-  var census = Census {}
-  outcome = run(scenario, step => {
-    witness.see(step.event)
-    outages.see(step.at, step.event)
-    census.see(step.event)
-  })
-
-  census.check(outcome)
-  expect outcome.merger_crashes == outages.count
-
-  var totals = List.filled(scenario.job.readers, 0)
-  expect witness.first_finished.size == scenario.job.producers
-  for producer, number in witness.first_finished {
-    for reader, edit total in totals {
-      total += scenario.workload.minutes(Attempt { producer, number }, reader)
-    }
-  }
-
-  expect outcome.totals.map(total => Int(total)) == totals
-  for reader, pickup in outcome.pickups {
-    witness.check_pickup(scenario.job, reader, pickup)
-    expect pickup.blocks_from_chunks + pickup.blocks_from_originals == scenario.job.producers
-  }
-
-  outcome
-}
-
-test "with no faults, each chunk takes one read, and no original is fetched" (seed: Int) {
-  outcome = run_checked(Scenario { job: small_job, workload: Workload { seed } })
-  expect outcome.attempts == 20 and outcome.sealed_files == 3
-  expect outcome.disks.reads == 3 * 5
-  expect outcome.disks.writes == 20 + 3 * (5 + 1)
-  expect outcome.pickups.all(pickup => pickup.blocks_from_originals == 0)
-}
-
-test "with no mergers, each block takes one read" (seed: Int) {
-  outcome =
-    run_checked(Scenario { job: Job { ..small_job, mergers: 0 }, workload: Workload { seed } })
-  expect outcome.disks.reads == 20 * 3 and outcome.disks.writes == 20
-}
-
-test "attempts that die leave chunks that are bypassed" {
-  outcome =
-    run_checked(Scenario { job: small_job, workload: Workload { seed: 1, task_failures: 20.0 } })
-  expect outcome.attempts > 20
-  expect outcome.pickups.sum(pickup => pickup.chunks_bypassed) > 0
-  expect outcome.pickups.sum(pickup => pickup.blocks_from_chunks) > 0
-}
-
-test "the job finishes on originals alone if every merger dies for good" (seed: Int) {
-  crashes = Crashes { per_hour: 1e9, downtime: 1000h }
-  outcome = run_checked(Scenario { job: small_job, workload: Workload { seed }, crashes })
-  expect outcome.merger_crashes == 2 and outcome.sealed_files == 0
-  expect outcome.disks.reads == 20 * 3
-}
 
 test "each merger goes on crashing, at the same rate, for as long as the job lasts" {
   crashes = Crashes { per_hour: 360_000.0, downtime: 30ms }
@@ -196,25 +19,6 @@ test "each merger goes on crashing, at the same rate, for as long as the job las
   expected = outcome.elapsed / 41ms
   expect expected > 200
   for count in counts { expect (count - expected).abs() < expected / 10 }
-}
-
-// Generated scenarios seldom crash a merger in the few milliseconds that matter, so this one has
-// many files on a busy disk, and checks that each kind of crash did happen.
-test "every rule holds when mergers crash during writes, seals and fetches" {
-  job = Job { ..small_job, readers: 16, chunk_size: 3, sweep: each(false, true) }
-  var lost_blocks = 0, unsealed_files = 0, fallbacks = 0, merged_blocks = 0
-  for seed in 0..40 {
-    crashes = Crashes { per_hour: 1_200.0, downtime: if seed % 2 == 0 { 10ms } else { 6s } }
-    faults = NetworkFaults { loss: 5.0, duplicates: 10.0, late: 10.0 }
-    workload = Workload { seed, task_failures: 5.0 }
-    outcome = run_checked(Scenario { job, workload, faults, crashes })
-    lost_blocks += outcome.pushes.sum(pushes => pushes.lost_in_crash)
-    unsealed_files += job.readers - outcome.sealed_files
-    fallbacks += outcome.pickups.count(pickup => pickup.gave_up_on_merger)
-    merged_blocks += outcome.pickups.sum(pickup => pickup.blocks_from_chunks)
-  }
-
-  expect lost_blocks > 0 and unsealed_files > 0 and fallbacks > 0 and merged_blocks > 0
 }
 
 test "a wait that ends just before the clock does changes nothing but the job's time" {
@@ -327,37 +131,6 @@ test "a watcher sees a file begin to seal when it fills, and again when it's ask
   })
 
   expect triggers is [:to_merger(0, :push(_)), :to_merger(0, :seal(0, none))]
-}
-
-test "every rule holds under any mix of faults, and a seed repeats its run" (drawn: DrawnJob) {
-  scenario = drawn.unscripted()
-  expect run_checked(scenario) == run(scenario, _ => {})
-}
-
-fn minutes_by(instructions: [Instruction], seed: Int, attempt: Attempt, reader: ReaderId) -> Int {
-  for instruction in instructions {
-    if instruction is :minutes(given, minutes) and given == attempt { return minutes[reader] }
-  }
-
-  Workload { seed }.minutes(attempt, reader)
-}
-
-test "every rule holds under any script, and the totals are the accepted attempts' minutes" (
-  drawn: DrawnJob,
-) {
-  scenario = drawn.scenario()
-  instructions = drawn.instructions()
-  outcome = run_checked(scenario)
-  accepted =
-    List.filled_by(scenario.job.producers, producer => outcome.accepted.attempt_of(producer))
-  for reader, total in outcome.totals {
-    expect total
-      == accepted.sum(attempt => minutes_by(instructions, scenario.workload.seed, attempt, reader))
-  }
-
-  for instruction in instructions {
-    if instruction is :dies(attempt, _) { expect not accepted.has(attempt) }
-  }
 }
 
 // The scenario's job with no mergers, and with nothing else that concerns only them.
