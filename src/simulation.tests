@@ -1,9 +1,20 @@
 // These tests watch a whole job's messages from outside, and check each rule in NOTES.md.
-import ./audit { Audit, Column }
 import ./blocks { Attempt, Block, ReaderId }
 import ./jobs/onlookers { Witness, run_checked }
 import ./jobs/scenarios { DrawnJob, small_job, with_sweep }
+import ./jobs/transcript { transcribe }
 import ./merged_file { Phase }
+
+// Like `run`, for a test that also looks inside the mergers and the readers after each step.
+pub fn run_and_inspect(scenario: Scenario, inspect: fn(Step, [Merger], [Reader])) -> Outcome {
+  var cluster = Cluster.start(scenario)
+  loop {
+    if cluster.coordinator.totals() is some(totals) { return cluster.outcome(totals) }
+
+    step = cluster.step()
+    inspect(step, cluster.mergers, cluster.readers)
+  }
+}
 
 test "each merger goes on crashing, at the same rate, for as long as the job lasts" {
   crashes = Crashes { per_hour: 360_000.0, downtime: 30ms }
@@ -131,122 +142,6 @@ test "a watcher sees a file begin to seal when it fills, and again when it's ask
   })
 
   expect triggers is [:to_merger(0, :push(_)), :to_merger(0, :seal(0, none))]
-}
-
-// A slow model of the audit. It keeps every event, and looks inside the nodes to see when a file
-// begins to seal, what it holds then and what a reader consumes, where the audit goes by what a
-// watcher is told.
-type Transcript {
-  events: List<Event> = [],
-  last_seal: Map<ReaderId, Size> = Map(),         // the position of the event that began it
-  unswept: Map<ReaderId, List<Attempt>> = Map(),  // what the file held then
-  originals: List<Block> = [],                    // those that were consumed
-  pickups: List<PickupCounts> = [],
-}
-
-fn Cluster.is_open(self, reader: ReaderId) -> Bool {
-  @mergers.all(merger => not merger.files.has(reader) or merger.files[reader].phase == :open)
-}
-
-fn transcribe(scenario: Scenario) -> Transcript {
-  var cluster = Cluster.start(scenario), transcript = Transcript {}
-  while cluster.coordinator.totals() is none {
-    were_open = List.filled_by(scenario.job.readers, reader => cluster.is_open(reader))
-    before = cluster.readers.map(reader => reader.counts().blocks_from_originals)
-    event = cluster.step().event
-    for reader, was_open in were_open {
-      if was_open and not cluster.is_open(reader) {
-        transcript.last_seal[reader] = transcript.events.size
-        merger = scenario.job.merger_of(reader) else panic("it has a file")
-        transcript.unswept[reader] =
-          cluster.mergers[merger].files[reader].blocks.map(block => block.attempt)
-      }
-    }
-
-    if event is :arrival(_, :to_reader(reader, :original(block)))
-        and cluster.readers[reader].counts().blocks_from_originals > before[reader] {
-      transcript.originals.push(block)
-    }
-
-    transcript.events.push(event)
-  }
-
-  transcript.pickups = cluster.readers.map(reader => reader.counts())
-  transcript
-}
-
-fn Transcript.cause(self, block: Block) -> Column {
-  start =
-    @events.first_where(event => event is :arrival(_, :to_reader(to, _)) and to == block.reader)
-  some(:arrival(_, :to_reader(_, :start(accepted, announced)))) =
-    start else panic("a reader's first message is its start")
-  manifest = announced else return :no_list
-
-  listed_or_swept = manifest.chunks.flat_map(chunk => chunk) + @unswept[block.reader]
-  if listed_or_swept.any(
-    other => other.producer == block.attempt.producer and other != block.attempt
-  ) {
-    return :displaced
-  }
-
-  if manifest.chunks.first_where(chunk => chunk.has(block.attempt)) is some(chunk) {
-    is_spoiled = chunk.any(other => other.number != accepted.numbers[other.producer])
-    return if is_spoiled { :bypassed } else { :gave_up }
-  }
-
-  if @events.any(event => event is :loss(_, :to_merger(_, :push(lost))) and lost == block) {
-    return :lost
-  }
-
-  had_reached = @events[..=@last_seal[block.reader]].any(
-    event => event is :arrival(_, message) | :miss(_, message)
-      and message is :to_merger(_, :push(pushed))
-      and pushed == block
-  )
-  if had_reached { :crash } else { :late }
-}
-
-// Returns the columns that have any blocks.
-fn check_audit(scenario: Scenario) -> List<Column> {
-  var audit = Audit(scenario.job.readers), used = List<Column>()
-  expect run(scenario, step => audit.see(step)) == run(scenario, _ => {})
-
-  transcript = transcribe(scenario)
-  for reader, pickup in transcript.pickups {
-    columns = List.filled(pickup.blocks_from_chunks, Column.merged)
-      + transcript.originals
-        .filter(block => block.reader == reader)
-        .map(block => transcript.cause(block))
-    expect audit.counts(reader) == Column.all.map(column => columns.count(other => other == column))
-    expect audit.counts(reader).sum() == scenario.job.producers
-    for column in columns { used.push_unique(column) }
-  }
-
-  used
-}
-
-test "the audit agrees with a slow model, under any script and any faults" (drawn: DrawnJob) {
-  _ = check_audit(drawn.scenario())
-}
-
-test "the audit agrees with the model on busy jobs, which use every column" {
-  sweep = each(false, true)
-  var used = Set<Column>()
-  for seed in 0..30 {
-    used.extend(check_audit(Scenario {
-      job: Job { ..small_job, readers: 16, chunk_size: 3, seal_wait: 0s, sweep },
-      workload: Workload { seed, task_failures: 5.0 },
-      faults: NetworkFaults { loss: 5.0, duplicates: 20.0, late: 20.0 },
-      crashes: if seed % 2 == 0 {
-        Crashes { per_hour: 60_000.0, downtime: 10ms }
-      } else {
-        Crashes { per_hour: 1_200.0, downtime: 6s }
-      },
-    }))
-  }
-
-  // None of these files seals itself with a superseded block, so a sweep leaves nothing to bypass.
-  expect used == Set.of(Column.all.filter(column => not (sweep and column == :bypassed)))
 }
 
 // Checks each list of contents against what its file held when it began to seal. Returns how many
