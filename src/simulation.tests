@@ -1,7 +1,7 @@
-// These tests watch a whole job's messages from outside, and check each rule in NOTES.md.
-import ./blocks { Attempt, Block, ReaderId }
+// The cluster's clock, agenda and crashes. The tests of whole jobs' rules are in jobs/.
+import ./blocks { Attempt, ReaderId }
 import ./jobs/onlookers { run_checked }
-import ./jobs/scenarios { DrawnJob, small_job, with_sweep }
+import ./jobs/scenarios { small_job }
 import ./merged_file { Phase }
 
 // Like `run`, for a test that also looks inside the mergers and the readers after each step.
@@ -14,6 +14,12 @@ pub fn run_and_inspect(scenario: Scenario, inspect: fn(Step, [Merger], [Reader])
     inspect(step, cluster.mergers, cluster.readers)
   }
 }
+
+fn idle_cluster(faults: NetworkFaults = NetworkFaults {}) -> Cluster {
+  Cluster(Scenario { job: small_job, workload: Workload { seed: 1 }, faults })
+}
+
+fn reminder(reader: ReaderId) -> Message { :to_coordinator(:total_overdue(reader)) }
 
 test "each merger goes on crashing, at the same rate, for as long as the job lasts" {
   crashes = Crashes { per_hour: 360_000.0, downtime: 30ms }
@@ -68,12 +74,6 @@ test "another seed crashes the mergers at other times" {
 
   expect times[0] != times[1]
 }
-
-fn idle_cluster(faults: NetworkFaults = NetworkFaults {}) -> Cluster {
-  Cluster(Scenario { job: small_job, workload: Workload { seed: 1 }, faults })
-}
-
-fn reminder(reader: ReaderId) -> Message { :to_coordinator(:total_overdue(reader)) }
 
 test "timers go off on time, and those that tie go in the order that they were set" {
   var cluster = idle_cluster()
@@ -141,103 +141,4 @@ test "a watcher sees a file begin to seal when it fills, and again when it's ask
   })
 
   expect triggers is [:to_merger(0, :push(_)), :to_merger(0, :seal(0, none))]
-}
-
-type Merging = event(Event) | seal_begun(ReaderId)
-
-// The pushes, writes, seals and crashes up to the first reader's start, with their times.
-fn merging_of(scenario: Scenario) -> (List<(Duration, Merging)>, Outcome) {
-  var events = List<(Duration, Merging)>(), has_started = false
-  outcome = run(scenario, step => {
-    event = step.event
-    if event is :arrival(_, :to_reader(_, _)) { has_started = true }
-    is_push = event is :arrival(_, message) | :loss(_, message) | :miss(_, message)
-      and message is :to_merger(_, :push(_))
-    if not has_started and (is_push or event is :disk_done(_, _) | :crash(_)) {
-      events.push((step.at, :event(event)))
-    }
-
-    for reader in step.actions.filter_map(action => action.seal_begun()) {
-      if not has_started { events.push((step.at, :seal_begun(reader))) }
-    }
-  })
-
-  (events, outcome)
-}
-
-test "a sweep changes no push, write or crash before the readers start, and no total" (
-  drawn: DrawnJob,
-) {
-  scenario = drawn.scenario()
-  (plain_events, plain) = merging_of(with_sweep(scenario, false))
-  (swept_events, swept) = merging_of(with_sweep(scenario, true))
-  expect swept_events == plain_events
-  expect swept.accepted == plain.accepted and swept.totals == plain.totals
-}
-
-// One copy of a push, as it arrives or is lost.
-data PushFate {
-  at: Duration,
-  block: Block,
-  is_taken: Bool?,  // none once its merger has crashed after the first reader started
-}
-
-data PushLog { fates: List<PushFate> = [], first_start: Duration? = none, end: Duration = 0s }
-
-fn Cluster.pushes_taken(self) -> Int { @mergers.sum(merger => merger.pushes.merged) }
-
-fn log_pushes(scenario: Scenario) -> PushLog {
-  var cluster = Cluster.start(scenario), log = PushLog {}, excused = Set<Size>()
-  while cluster.coordinator.totals() is none {
-    taken_before = cluster.pushes_taken()
-    event = cluster.step().event
-    if event is :arrival(_, :to_reader(_, _)) { log.first_start = log.first_start else cluster.now }
-    if event is :crash(merger) and log.first_start is not none { excused.add(merger) }
-    if event is :arrival(_, message) | :loss(_, message) | :miss(_, message)
-        and message is :to_merger(merger, :push(block)) {
-      is_taken: Bool? = if excused.has(merger) {
-        none
-      } else {
-        cluster.pushes_taken() > taken_before
-      }
-
-      log.fates.push(PushFate { at: cluster.now, block, is_taken })
-    }
-  }
-
-  log.end = cluster.now
-  log
-}
-
-// Returns the pushes that were compared after the first reader started.
-fn check_same_pushes(scenario: Scenario) -> List<PushFate> {
-  plain = log_pushes(with_sweep(scenario, false))
-  swept = log_pushes(with_sweep(scenario, true))
-  end = min(plain.end, swept.end)
-  fates = plain.fates.filter(fate => fate.at < end)
-  expect swept.fates.filter(fate => fate.at < end) == fates
-  fates.filter(fate => plain.first_start is some(start) and fate.at > start)
-}
-
-test "a sweep changes no push's time or fate, under any script and any faults" (drawn: DrawnJob) {
-  _ = check_same_pushes(drawn.scenario())
-}
-
-// Generated scenarios seldom have a push that races a repeated request for a seal, while other
-// files are being read. These have many, and some crashes of the other files' mergers.
-test "a sweep changes no push's time or fate on busy jobs, where readers start before it arrives" {
-  per_hour = each(0.0, 600.0)
-  var compared = List<PushFate>()
-  for seed in 0..30 {
-    compared.append(check_same_pushes(Scenario {
-      job: Job { ..small_job, producers: 8, readers: 48, mergers: 3, chunk_size: 2, seal_wait: 0s },
-      workload: Workload { seed, stragglers: 30.0, task_failures: 20.0 },
-      faults: NetworkFaults { loss: 20.0, duplicates: 20.0, late: 40.0 },
-      crashes: Crashes { per_hour, downtime: 10ms },
-    }))
-  }
-
-  for is_taken in [false, true] {
-    expect compared.count(fate => fate.is_taken == is_taken) > 50
-  }
 }
