@@ -110,7 +110,7 @@ fn causes(accepted: Accepted, announced: Frozen<Manifest>?, history: History) ->
     }
   }
 
-  for attempt in manifest.swept { columns[attempt.producer] = :displaced }
+  for attempt in manifest.swept_out { columns[attempt.producer] = :displaced }
 
   columns
 }

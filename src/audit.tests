@@ -91,7 +91,7 @@ test "a list that comes with a repeated start is too late" {
 }
 
 test "a block is displaced by an attempt that was swept out, whatever became of its own push" {
-  manifest = Manifest { chunks: [], swept: [attempt(0, 1)] }
+  manifest = Manifest { chunks: [], swept_out: [attempt(0, 1)] }
   expect columns_after([
     step(each<Event>(:loss(:worker(0), push(0)), :arrival(:worker(0), push(0)), :crash(0))),
     sealing(),

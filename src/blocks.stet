@@ -30,5 +30,5 @@ pub type ChunkSize = Int where it >= 1
 // A sealed file's list of contents: for each chunk, the attempts that its blocks came from.
 pub data Manifest {
   chunks: List<List<Attempt>>,
-  swept: List<Attempt> = [],  // those whose blocks were taken out, which only the audit looks at
+  swept_out: List<Attempt> = [],  // those whose blocks a sweep took out, just for the audit
 }

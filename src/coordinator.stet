@@ -84,9 +84,9 @@ spec fn Coordinator.may_take(self, action: Action) -> Bool {
       @acceptance.complete == accepted and manifest == @manifests.get(reader)
     :send(:to_worker(worker, :run(attempt) | :acknowledged(attempt))) =>
       worker == @job.worker_of(attempt)
-    :send(:to_merger(merger, :seal(reader, sweep_for))) => @job.merger_of(reader) == merger
-      and sweep_for == if @job.sweep { @acceptance.complete } else { none }
-    :send(:to_merger(_, :sweep_for(accepted))) => @job.sweep and @acceptance.complete == accepted
+    :send(:to_merger(merger, :seal(reader, to_keep))) => @job.merger_of(reader) == merger
+      and to_keep == if @job.sweep { @acceptance.complete } else { none }
+    :send(:to_merger(_, :keep_only(accepted))) => @job.sweep and @acceptance.complete == accepted
     :set_timer(_, :to_coordinator(:attempt_overdue(_) | :seal_due(_, _) | :total_overdue(_))) =>
       true
     else => false
@@ -172,7 +172,7 @@ pub fn Coordinator.receive(edit self, message: ToCoordinator, edit outbox: Outbo
 fn Coordinator.task_slots(self) -> Int { @job.workers * tasks_per_worker }
 
 // Returns none unless the job sweeps, and every producer has an accepted attempt.
-fn Coordinator.sweep_for(self) -> Frozen<Accepted>? {
+fn Coordinator.attempts_to_keep(self) -> Frozen<Accepted>? {
   if @job.sweep { @acceptance.complete } else { none }
 }
 
@@ -210,8 +210,8 @@ fn Coordinator.send_sweeps(self, edit outbox: Outbox) {
 }
 
 fn Coordinator.send_sweep(self, merger: Size, edit outbox: Outbox) {
-  accepted = @sweep_for() else return
-  outbox.push(:send(:to_merger(merger, :sweep_for(accepted))))
+  accepted = @attempts_to_keep() else return
+  outbox.push(:send(:to_merger(merger, :keep_only(accepted))))
 }
 
 // A file that filled up has sealed itself. The others wait a little for pushes that are on their
@@ -236,7 +236,7 @@ fn Coordinator.request_seal(edit self, reader: ReaderId, tries: Int, edit outbox
   if @readers[reader] is not :awaiting_seal { return }
 
   if tries < merger_tries and @job.merger_of(reader) is some(merger) {
-    outbox.push(:send(:to_merger(merger, :seal(reader, @sweep_for()))))
+    outbox.push(:send(:to_merger(merger, :seal(reader, @attempts_to_keep()))))
     outbox.push(:set_timer(retry_interval, :to_coordinator(:seal_due(reader, tries + 1))))
   } else {
     @queue_reader(reader)

@@ -132,6 +132,6 @@ test "if the job sweeps, each merger is told the accepted attempts at last, and 
 
   accepted = Frozen.of(Accepted { numbers: [1, 0] })
   expect coordinator.sends(:finished(attempt(1)))[1..]
-    == [:to_merger(0, :sweep_for(accepted)), :to_merger(1, :sweep_for(accepted))]
-  expect coordinator.answer(:ask_accepted(1)) == [:send(:to_merger(1, :sweep_for(accepted)))]
+    == [:to_merger(0, :keep_only(accepted)), :to_merger(1, :keep_only(accepted))]
+  expect coordinator.answer(:ask_accepted(1)) == [:send(:to_merger(1, :keep_only(accepted)))]
 }

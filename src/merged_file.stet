@@ -13,7 +13,7 @@ pub type MergedFile {
   pub readonly blocks: List<Block> = [],
   pub readonly stored: Size = 0,  // how many of the blocks are on disk
   pub readonly phase: Phase = :open,
-  swept: List<Attempt> = [],
+  swept_out: List<Attempt> = [],
   producers: Set<ProducerId> = Set(),  // kept in memory, to spot repeats
 }
   claim @stored <= @blocks.size
@@ -69,17 +69,17 @@ pub fn MergedFile.begin_sealing(edit self) {
 // Records that the disk has every block, and the list of contents. Given the accepted attempts, it
 // sweeps out the others' blocks. No crash can reopen the file from here on, so none has to undo
 // that.
-pub fn MergedFile.finish_sealing(edit self, sweep_for: Frozen<Accepted>? = none) {
+pub fn MergedFile.finish_sealing(edit self, to_keep: Frozen<Accepted>? = none) {
   require @phase == :sealing
 
   claim @phase == :sealed
-  claim @blocks == match sweep_for {
+  claim @blocks == match to_keep {
     some(accepted) => (old @blocks).filter(block => accepted.has(block.attempt))
     none => old @blocks
   }
 
-  if sweep_for is some(accepted) {
-    @swept = @blocks.map(block => block.attempt).filter(attempt => not accepted.has(attempt))
+  if to_keep is some(accepted) {
+    @swept_out = @blocks.map(block => block.attempt).filter(attempt => not accepted.has(attempt))
     @blocks.retain(block => accepted.has(block.attempt))
     @producers = Set.of(@blocks.map(block => block.attempt.producer))
   }
@@ -130,7 +130,7 @@ pub fn MergedFile.manifest(self) -> Manifest? {
   if @phase != :sealed { return none }
   Manifest {
     chunks: List.filled_by(@chunk_count(), index => @chunk(index).map(block => block.attempt)),
-    swept: @swept,
+    swept_out: @swept_out,
   }
 }
 

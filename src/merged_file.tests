@@ -82,7 +82,7 @@ test "the blocks that a sweep leaves keep their order and close up, for good" {
   if each(false, true) { file.crash() }
   expect file.manifest() == Manifest {
     chunks: [[attempt(4), attempt(3)], [attempt(2)]],
-    swept: [attempt(1), attempt(0)],
+    swept_out: [attempt(1), attempt(0)],
   }
 
   expect file.read_chunk(0) == [block(4), block(3)]
@@ -95,5 +95,5 @@ test "a sweep takes out a later attempt too, and may leave nothing" {
   var file = file_of([])
   _ = file.append(block(0, 1))
   file.seal_and_sweep([0])
-  expect file.manifest() == Manifest { chunks: [], swept: [attempt(0, 1)] }
+  expect file.manifest() == Manifest { chunks: [], swept_out: [attempt(0, 1)] }
 }

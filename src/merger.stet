@@ -18,7 +18,7 @@ pub type Merger {
   job: Job,
   pub readonly files: Map<ReaderId, MergedFile> = Map(),
   pub readonly pushes: PushCounts = PushCounts {},
-  sweep_for: Frozen<Accepted>? = none,  // kept in memory, once the coordinator has sent them
+  attempts_to_keep: Frozen<Accepted>? = none,  // in memory, once the coordinator has sent them
 }
   // A reader's file has only that reader's blocks.
   claim every reader, file in @files {
@@ -33,7 +33,7 @@ pub type Merger {
   }
 
 pub fn Merger.new(id: Size, job: Job) -> Merger {
-  claim result.files.is_empty() and result.sweep_for is none
+  claim result.files.is_empty() and result.attempts_to_keep is none
 
   Merger { id, job }
 }
@@ -109,46 +109,46 @@ pub fn Merger.receive(edit self, message: ToMerger, edit outbox: Outbox) {
     }
   }
 
-  // A merger sweeps for the attempts that it was last sent.
-  claim @sweep_for == match message {
-    :sweep_for(accepted) => some(accepted)
-    :seal(_, sweep_for) => sweep_for
-    else => old @sweep_for
+  // The attempts to keep are those that the merger was last sent.
+  claim @attempts_to_keep == match message {
+    :keep_only(accepted) => some(accepted)
+    :seal(_, to_keep) => to_keep
+    else => old @attempts_to_keep
   }
 
   // No message takes a block out of a file, unless the merger was told that it's superseded.
   claim every reader, file in old @files {
     @files.has(reader) and every block in file.blocks {
       @files[reader].blocks.has(block)
-        or (@sweep_for is some(accepted)
+        or (@attempts_to_keep is some(accepted)
           and accepted.numbers.get(block.attempt.producer) != block.attempt.number)
     }
   }
 
   // If it has been told, a file is sealed with just its accepted blocks, in their order.
-  claim if message is :seal_stored(reader) and @sweep_for is some(accepted) {
+  claim if message is :seal_stored(reader) and @attempts_to_keep is some(accepted) {
     @files[reader].blocks
       == (old @files)[reader].blocks.filter(block => accepted.has(block.attempt))
   }
 
   match message {
     :push(block) => @merge(block, edit outbox)
-    :sweep_for(accepted) => @sweep_for = accepted
-    :seal(reader, sweep_for) => {
-      @sweep_for = sweep_for
+    :keep_only(accepted) => @attempts_to_keep = accepted
+    :seal(reader, to_keep) => {
+      @attempts_to_keep = to_keep
       @seal(reader, edit outbox)
     }
     :fetch_chunk(reader, index) => @serve(reader, index, edit outbox)
     :chunk_stored(reader, file_size) => @files[reader].mark_stored(file_size)
     :seal_stored(reader) => {
-      @files[reader].finish_sealing(@sweep_for)
+      @files[reader].finish_sealing(@attempts_to_keep)
       @announce(reader, edit outbox)
     }
   }
 }
 
 pub fn Merger.crash(edit self) {
-  claim @sweep_for is none
+  claim @attempts_to_keep is none
   claim every reader, file in @files {
     (old @files).has(reader) and file.blocks.is_prefix_of((old @files)[reader].blocks)
   }
@@ -160,7 +160,7 @@ pub fn Merger.crash(edit self) {
       and (file.phase == :sealed or @files[reader].phase == :open)
   }
 
-  @sweep_for = none
+  @attempts_to_keep = none
   for _, edit file in @files {
     size_before = file.blocks.size
     file.crash()
@@ -188,7 +188,7 @@ fn Merger.merge(edit self, block: Block, edit outbox: Outbox) {
 
         // The accepted attempts may have been sent, and then lost or forgotten in a crash. An
         // answer usually comes before the seal's write is done.
-        if @job.sweep and @sweep_for is none {
+        if @job.sweep and @attempts_to_keep is none {
           outbox.push(:send(:to_coordinator(:ask_accepted(@id))))
         }
       }

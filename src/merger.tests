@@ -99,7 +99,7 @@ fn merger_with(producers: [ProducerId]) -> Merger {
 }
 
 fn swept_announcement(take chunks: List<List<Attempt>>) -> Outbox {
-  [:send(:to_coordinator(:sealed(0, Frozen.of(Manifest { chunks, swept: [attempt(1)] }))))]
+  [:send(:to_coordinator(:sealed(0, Frozen.of(Manifest { chunks, swept_out: [attempt(1)] }))))]
 }
 
 test "a sweep adds no write, and a swept block still counts as merged" {
@@ -137,12 +137,12 @@ test "a file that's already sealed isn't swept" {
 test "a merger asks for the accepted attempts when a file fills, unless it still knows them" {
   var merger = merger_with([0, 1, 2])
   _ = merger.answer(:chunk_stored(0, 2))
-  expect merger.answer(:sweep_for(accepted())) == []
+  expect merger.answer(:keep_only(accepted())) == []
   has_crashed = each(false, true)
   if has_crashed { merger.crash() }
   _ = merger.answer(:push(block(2)))
   expect merger.answer(:push(block(3))).has(:send(:to_coordinator(:ask_accepted(0)))) == has_crashed
-  if has_crashed { _ = merger.answer(:sweep_for(accepted())) }
+  if has_crashed { _ = merger.answer(:keep_only(accepted())) }
   expect merger.answer(:seal_stored(0))
     == swept_announcement([[attempt(0), attempt(2)], [attempt(3)]])
 }

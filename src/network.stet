@@ -45,7 +45,7 @@ fn stream_of(all: MessageStreams, message: Message) -> edit random.Rng? {
     :to_merger(_, body) => match body {
       :push(_) => all.pushes
       :seal(reader, _) | :fetch_chunk(reader, _) => all.files[reader]
-      :sweep_for(_) => all.sweeps
+      :keep_only(_) => all.sweeps
       :chunk_stored(_, _) | :seal_stored(_) => none
     }
     :to_reader(reader, body) => match body {

@@ -46,8 +46,8 @@ pub type ToWorker =
 
 pub type ToMerger =
   | push(Block)
-  | sweep_for(Frozen<Accepted>)
-  | seal(ReaderId, sweep_for: Frozen<Accepted>?)  // with none unless the job sweeps
+  | keep_only(Frozen<Accepted>)                 // Every other attempt's blocks are to be swept out.
+  | seal(ReaderId, to_keep: Frozen<Accepted>?)  // with none unless the job sweeps
   | fetch_chunk(ReaderId, index: Size)
   | chunk_stored(ReaderId, file_size: Size)  // from the disk
   | seal_stored(ReaderId)                    // from the disk

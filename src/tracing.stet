@@ -39,7 +39,7 @@ fn describe(message: Message) -> Text? {
     }
     :to_merger(_, body) => match body {
       :push(block) => "push {label(block.attempt)} to file {block.reader}"
-      :sweep_for(accepted) => "sweep out all but {list_accepted(accepted)}"
+      :keep_only(accepted) => "sweep out all but {list_accepted(accepted)}"
       :seal(reader, _) => "seal file {reader}"
       :fetch_chunk(_, index) => "fetch chunk {index}"
       :chunk_stored(_, _) | :seal_stored(_) => none

@@ -37,7 +37,7 @@ fn Witness.check(edit self, message: Message) {
   match message {
     // A sealed file never changes.
     :to_coordinator(:sealed(reader, manifest)) => {
-      listed = Manifest { chunks: manifest.chunks, swept: manifest.swept }
+      listed = Manifest { chunks: manifest.chunks, swept_out: manifest.swept_out }
       expect @manifests.get_or_insert(reader, listed) == listed
     }
 
