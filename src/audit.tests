@@ -1,12 +1,6 @@
-import ./blocks { Block }
+import ./blocks { attempt, block }
 import ./protocol { Message }
 import ./simulation { Event }
-
-fn attempt(producer: Size, number: Size = 0) -> Attempt { Attempt { producer, number } }
-
-fn block(producer: Size, number: Size = 0) -> Block {
-  Block { attempt: attempt(producer, number), reader: 0, minutes: 5 }
-}
 
 fn push(producer: Size, number: Size = 0) -> Message {
   :to_merger(0, :push(block(producer, number)))

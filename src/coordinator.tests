@@ -1,5 +1,5 @@
-import ./blocks { Accepted, ProducerId }
-import ./protocol { Message }
+import ./blocks { Accepted, attempt }
+import ./protocol { Message, messages_in }
 
 const small_job = Job {
   producers: 2,
@@ -16,12 +16,9 @@ fn Coordinator.answer(edit self, message: ToCoordinator) -> Outbox {
   outbox
 }
 
-// The messages that the coordinator sends in answer, without its timers.
 fn Coordinator.sends(edit self, message: ToCoordinator) -> List<Message> {
-  @answer(message).filter_map(action => if action is :send(sent) { sent } else { none })
+  messages_in(@answer(message))
 }
-
-fn attempt(producer: ProducerId, number: Size = 0) -> Attempt { Attempt { producer, number } }
 
 fn listing(take chunks: List<List<Attempt>>) -> Frozen<Manifest> { Frozen.of(Manifest { chunks }) }
 

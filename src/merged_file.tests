@@ -1,8 +1,4 @@
-fn attempt(producer: ProducerId, number: Size = 0) -> Attempt { Attempt { producer, number } }
-
-fn block(producer: ProducerId, number: Size = 0) -> Block {
-  Block { attempt: attempt(producer, number), reader: 0, minutes: 10 + producer }
-}
+import ./blocks { attempt, block }
 
 // A file of two-block chunks.
 fn file_of(producers: [ProducerId]) -> MergedFile {

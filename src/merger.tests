@@ -1,4 +1,4 @@
-import ./blocks { Attempt, Manifest, ProducerId }
+import ./blocks { Attempt, Manifest, ProducerId, attempt, block }
 
 const small_job = Job {
   producers: 3,
@@ -13,12 +13,6 @@ fn Merger.answer(edit self, message: ToMerger) -> Outbox {
   var outbox: Outbox = []
   @receive(message, edit outbox)
   outbox
-}
-
-fn attempt(producer: ProducerId) -> Attempt { Attempt { producer, number: 0 } }
-
-fn block(producer: ProducerId, reader: ReaderId = 0) -> Block {
-  Block { attempt: attempt(producer), reader, minutes: 5 }
 }
 
 fn announcement(take chunks: List<List<Attempt>>) -> Outbox {
@@ -68,7 +62,7 @@ test "a file that no push reached is sealed empty" {
 
 test "a file counts as sealed once its seal is on disk" {
   var merger = Merger(0, small_job)
-  for reader in [0, 1] { _ = merger.answer(:push(block(0, reader))) }
+  for reader in [0, 1] { _ = merger.answer(:push(block(0, reader: reader))) }
   _ = merger.answer(:seal(0, none))
   expect merger.sealed_files() == 0
   _ = merger.answer(:seal_stored(0))
@@ -77,7 +71,7 @@ test "a file counts as sealed once its seal is on disk" {
 
 test "each push is counted once, by what became of it, across files and crashes" {
   var merger = Merger(0, small_job)
-  for reader in [0, 1, 0, 1] { _ = merger.answer(:push(block(0, reader))) }
+  for reader in [0, 1, 0, 1] { _ = merger.answer(:push(block(0, reader: reader))) }
   merger.crash()
   for producer in [0, 1] { _ = merger.answer(:push(block(producer))) }
   _ = merger.answer(:chunk_stored(0, 2))
@@ -121,7 +115,7 @@ test "a file that a crash reopens still has its superseded block, until the next
   _ = merger.answer(:chunk_stored(0, 2))
   _ = merger.answer(:seal(0, accepted()))
   merger.crash()
-  _ = merger.answer(:push(Block { ..block(1), attempt: Attempt { producer: 1, number: 1 } }))
+  _ = merger.answer(:push(block(1, 1)))
   _ = merger.answer(:seal(0, accepted()))
   expect merger.answer(:seal_stored(0)) == swept_announcement([[attempt(0)]])
   expect merger.pushes == PushCounts { merged: 2, repeated: 1, lost_in_crash: 1 }

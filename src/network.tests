@@ -1,13 +1,12 @@
-import ./blocks { Attempt, Block }
+import ./blocks { block }
 
-const block = Block { attempt: Attempt { producer: 0, number: 0 }, reader: 0, minutes: 1 }
-const push: Message = :to_merger(0, :push(block))
+const push: Message = :to_merger(0, :push(block(0)))
 
 test "a healthy network delivers once, and fastest between a reader and its merger" (seed: Int) {
   var network = Network(seed, NetworkFaults {}, 1)
-  expect network.transmit(:merger(0), :to_reader(0, :chunk(0, [block]))) is [near]
+  expect network.transmit(:merger(0), :to_reader(0, :chunk(0, [block(0)]))) is [near]
     and 100us <= near <= 300us
-  expect network.transmit(:worker(0), :to_reader(0, :original(block))) is [far]
+  expect network.transmit(:worker(0), :to_reader(0, :original(block(0)))) is [far]
     and 1ms <= far <= 3ms
 }
 

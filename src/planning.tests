@@ -1,7 +1,5 @@
-import ./blocks { Block }
+import ./blocks { attempt, block }
 import ./merged_file { MergedFile }
-
-fn attempt(producer: ProducerId, number: Size = 0) -> Attempt { Attempt { producer, number } }
 
 test "with no merged chunks, every original is fetched" {
   expect plan(Accepted { numbers: [0, 2, 0] }, Manifest { chunks: [] })
@@ -30,9 +28,7 @@ test "whatever was pushed, the plan fetches each accepted attempt once and nothi
   chunk_size: SmallChunk,
 ) {
   var file = MergedFile(chunk_size)
-  for (producer, number) in pushes {
-    _ = file.append(Block { attempt: attempt(producer, number), reader: 0, minutes: 1 })
-  }
+  for (producer, number) in pushes { _ = file.append(block(producer, number)) }
 
   file.begin_sealing()
   file.finish_sealing()
@@ -42,7 +38,7 @@ test "whatever was pushed, the plan fetches each accepted attempt once and nothi
   var fetched = planned.originals.map(producer => accepted.attempt_of(producer))
   for index in planned.chunks {
     chunk = file.read_chunk(index) else panic("a planned chunk exists")
-    fetched.append(chunk.map(block => block.attempt))
+    fetched.append(chunk.map(held => held.attempt))
   }
 
   expect fetched.sorted_by(one => one.producer)

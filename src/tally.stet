@@ -1,6 +1,6 @@
 // A reader's running total. Every block that reaches a reader goes through `Tally.offer`, so the
 // claims here hold whatever was planned, repeated or delayed.
-import ./blocks { Accepted, Block, ProducerId, ReaderId }
+import ./blocks { Accepted, Block, ReaderId }
 
 pub type Tally {
   pub readonly reader: ReaderId,
