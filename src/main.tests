@@ -76,7 +76,7 @@ test "an option that's out of range is refused by name" {
   expect refusal.stderr.starts_with("premerge: {name}")
 }
 
-test "the command reports on that scenario, with its mergers and without" {
+test "the command reports on its options' scenario, with its mergers and without" {
   scenario = scenario_for(every_option)
   var without_mergers = copy scenario
   without_mergers.job.mergers = 0

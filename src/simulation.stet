@@ -120,7 +120,8 @@ fn Cluster.schedule(edit self, delay: Duration, take event: Event) {
   @next_sequence += 1
 }
 
-// Moves the clock on to the next event, and returns it. Inlining it saves 3 to 5% of the work.
+// Moves the clock on to the next event, and returns it. It's inlined so that `run`'s `simd` covers
+// it.
 inline fn Cluster.advance(edit self) -> Event {
   next = @agenda.pop(is_earlier) else panic("an unfinished job always has a timer set")
   if next.due == end_of_time { fail OutOfTime {} }
@@ -160,8 +161,7 @@ fn Cluster.handle(edit self, event: Event) -> Outbox {
 type Milestone = started | crashed | restarted
 
 // Scripted outages are all scheduled at the start, which puts them ahead of any message or write
-// that's due at the same time. Drawn ones never run out, so each crash or restart leads to the
-// next.
+// that's due at the same time. Drawn ones never run out, so they're scheduled one by one.
 fn Cluster.schedule_outages(edit self, merger: Size, milestone: Milestone) {
   script = copy @script
   scripted: read Outages? = script.outages.get(merger)

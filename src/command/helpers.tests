@@ -5,7 +5,7 @@ import ../main
 pub const small_job = "--producers 12 --readers 2 --chunk-size 4"
 
 pub const no_faults =
-  "--loss 0 --duplicates 0 --late 0 --stragglers 0 --task-failures 0" + " --crash-rate 0"
+  "--loss 0 --duplicates 0 --late 0 --stragglers 0 --task-failures 0 --crash-rate 0"
 
 // Every merger crashes at once, and stays down.
 pub const dead_mergers = "--crash-rate 1e9 --downtime 24h"
