@@ -1,8 +1,8 @@
-// Accounts for every block that the readers consume. It only watches a run's steps, so it has no
+// Accounts for every block that the readers consume. It only watches a run, so it has no
 // way to change them.
 import ./blocks { Accepted, Attempt, Manifest, ReaderId }
 import ./protocol { ToReader }
-import ./simulation { Step }
+import ./simulation { Event, Sight }
 import ./tally { Tally }
 
 // A block is `merged` if it's consumed from a chunk. The rest are the causes for an original.
@@ -36,8 +36,17 @@ type Account {
 
 pub fn Audit.new(readers: Size) -> Audit { Audit { histories: List.filled(readers, History {}) } }
 
-pub fn Audit.see(edit self, step: Step) {
-  match step.event {
+pub fn Audit.see(edit self, sight: Sight) {
+  match sight {
+    :event(event) => @see_event(event)
+    :answer(actions) => for action in actions {
+      if action.seal_begun() is some(reader) { @histories[reader].seals_begun += 1 }
+    }
+  }
+}
+
+fn Audit.see_event(edit self, event: Event) {
+  match event {
     :loss(_, :to_merger(_, :push(block))) => @histories[block.reader].lost.add(block.attempt)
     :arrival(_, :to_merger(_, :push(block))) | :miss(_, :to_merger(_, :push(block))) => {
       edit history = @histories[block.reader]
@@ -45,11 +54,6 @@ pub fn Audit.see(edit self, step: Step) {
     }
     :arrival(_, :to_reader(reader, message)) => @see_pickup(reader, message)
     else => {}
-  }
-
-  // This comes second, since a push that fills its file is in time for the seal that it begins.
-  for action in step.actions {
-    if action.seal_begun() is some(reader) { @histories[reader].seals_begun += 1 }
   }
 }
 

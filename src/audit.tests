@@ -1,6 +1,6 @@
 import ./blocks { attempt, block }
 import ./protocol { Message }
-import ./simulation { Event }
+import ./simulation { Step }
 
 fn push(producer: Size, number: Size = 0) -> Message {
   :to_merger(0, :push(block(producer, number)))
@@ -25,7 +25,11 @@ fn start(take numbers: List<Size>, take chunks: List<List<Attempt>>) -> Step {
 // The column of each block that reader 0 consumes, in the table's order.
 fn columns_after(steps: [Step]) -> List<Column> {
   var audit = Audit(1)
-  for taken in steps { audit.see(taken) }
+  for taken in steps {
+    audit.see(:event(taken.event))
+    audit.see(:answer(taken.actions))
+  }
+
   Column.all.flat_map(column => List.filled(audit.counts(0)[Int(column)], column))
 }
 

@@ -12,7 +12,7 @@ import ./job { Count, Job }
 import ./network { NetworkFaults }
 import ./report
 import ./script_parser { BadLine }
-import ./simulation { OutOfTime, Outcome, Scenario, Step }
+import ./simulation { OutOfTime, Outcome, Scenario, Sight }
 import ./tracing
 import ./workload { Percent, PercentBelow100, Workload }
 
@@ -208,7 +208,7 @@ fn print_results(options: Options, scenario: Scenario) {
 // Returns how the job ended, and the audit's table.
 fn audit_run(scenario: Scenario, is_traced: Bool) -> (Outcome, Text) {
   var audit = Audit(scenario.job.readers)
-  outcome = run_checked(scenario, is_traced, step => audit.see(step))
+  outcome = run_checked(scenario, is_traced, sight => audit.see(sight))
   (outcome, report.audit_table(outcome, audit))
 }
 
@@ -223,10 +223,12 @@ fn compare_runs(scenario: Scenario, is_traced: Bool) -> (Outcome, Text) {
 }
 
 // Runs the job once, and panics unless its totals match the log.
-fn run_checked(scenario: Scenario, is_traced: Bool, watch: fn(Step)) -> Outcome {
-  outcome = simulation.run(scenario, step => {
-    watch(step)
-    if is_traced and tracing.line(step.at, step.event) is some(line) { Console.print(line) }
+fn run_checked(scenario: Scenario, is_traced: Bool, watch: fn(Sight)) -> Outcome {
+  outcome = simulation.run(scenario, (now, sight) => {
+    watch(sight)
+    if is_traced and sight is :event(event) and tracing.line(now, event) is some(line) {
+      Console.print(line)
+    }
   })
 
   if is_traced { Console.print("") }

@@ -80,22 +80,25 @@ test "the command reports on its options' scenario, with its mergers and without
   scenario = scenario_for(every_option)
   var without_mergers = copy scenario
   without_mergers.job.mergers = 0
-  summary =
-    report.summary(simulation.run(scenario, _ => {}), simulation.run(without_mergers, _ => {}))
+  summary = report.summary(
+    simulation.run(scenario, (_, _) => {}),
+    simulation.run(without_mergers, (_, _) => {}),
+  )
   expect premerge(every_option) == CommandResult { stdout: "{summary}\n" }
 }
 
 test "the check against the log notices a wrong total or attempt, and one that's left out" {
   job = Job { producers: 3, readers: 2, workers: 1, mergers: 1, chunk_size: 2, seal_wait: 1s }
   scenario = Scenario { job, workload: Workload { seed: 1 } }
-  var outcome = simulation.run(scenario, _ => {})
+  var outcome = simulation.run(scenario, (_, _) => {})
   expect matches_log(outcome, scenario)
   match each(Slip.all) {
     :wrong_total => outcome.totals[each(0, 1)] += each(-1, 1)
     :wrong_attempt => outcome.accepted.numbers[each(0..3)] += 1
     :missing_reader => outcome.totals.truncate(1)
     :missing_producer => {
-      outcome = simulation.run(Scenario { ..scenario, job: Job { ..job, producers: 2 } }, _ => {})
+      outcome =
+        simulation.run(Scenario { ..scenario, job: Job { ..job, producers: 2 } }, (_, _) => {})
     }
   }
 

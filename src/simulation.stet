@@ -49,8 +49,9 @@ pub type Event =
   | crash(merger: Size)
   | restart(merger: Size)
 
-// An event, and what its node did in answer. A loss, a crash or a restart leads to no actions.
-pub data Step { at: Duration, event: Event, actions: Outbox }
+// A watcher sees each event just before it's handled, and then the actions that a node took in
+// answer, if any.
+pub type Sight = event(read Event) | answer([Action])
 
 // Events that are due at the same time happen in the order that they were scheduled.
 data Scheduled { due: Duration, sequence: Int, event: Event }
@@ -77,14 +78,17 @@ type Cluster {
   // Nothing happens on a clock that has stopped, where every delay would take no time.
   claim @now + 1us > @now
 
-// Runs until the coordinator has every total. `watch` sees each step once it has been taken. It's
+// Runs until the coordinator has every total, and shows `watch` what happens, with its time. It's
 // `simd` because the agenda's events are large, and wide registers move them faster.
-pub simd fn run<E>(scenario: Scenario, watch: fn(Step) fails E) -> Outcome {
+pub simd fn run<E>(scenario: Scenario, watch: fn(Duration, Sight) fails E) -> Outcome {
   var cluster = Cluster.start(scenario)
   loop {
     if cluster.coordinator.totals() is some(totals) { return cluster.outcome(totals) }
 
-    watch(cluster.step())
+    event = cluster.advance()
+    watch(cluster.now, :event(event))
+    actions = cluster.handle(event)
+    watch(cluster.now, :answer(actions))
   }
 }
 
@@ -107,12 +111,6 @@ fn Cluster.start(scenario: Scenario) -> Cluster {
   for merger in 0..scenario.job.mergers { cluster.schedule_outages(merger, :started) }
   _ = cluster.deliver(:to_coordinator(:begin))
   cluster
-}
-
-fn Cluster.step(edit self) -> Step {
-  event = @advance()
-  actions = @handle(event)
-  Step { at: @now, event, actions }
 }
 
 fn Cluster.schedule(edit self, delay: Duration, take event: Event) {

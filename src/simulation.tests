@@ -4,6 +4,15 @@ import ./jobs/onlookers { run_checked }
 import ./jobs/scenarios { small_job }
 import ./merged_file { Phase }
 
+// An event, and what its node did in answer.
+pub data Step { at: Duration, event: Event, actions: Outbox }
+
+fn Cluster.step(edit self) -> Step {
+  event = @advance()
+  actions = @handle(event)
+  Step { at: @now, event, actions }
+}
+
 // Like `run`, for a test that also looks inside the mergers and the readers after each step.
 pub fn run_and_inspect(scenario: Scenario, inspect: fn(Step, [Merger], [Reader])) -> Outcome {
   var cluster = Cluster.start(scenario)
@@ -26,8 +35,8 @@ test "each merger goes on crashing, at the same rate, for as long as the job las
   var counts = List.filled(small_job.mergers, 0)
   outcome = run(
     Scenario { job: small_job, workload: Workload { seed: each(0..4) }, crashes },
-    step => {
-      if step.event is :crash(merger) { counts[merger] += 1 }
+    (_, sight) => {
+      if sight is :event(:crash(merger)) { counts[merger] += 1 }
     },
   )
 
@@ -133,10 +142,13 @@ test "a watcher sees a file begin to seal when it fills, and again when it's ask
     faults: NetworkFaults { duplicates: 100.0 },
   }
 
-  var triggers = List<Message>()
-  _ = run(scenario, step => {
-    for action in step.actions {
-      if action.seal_begun() == 0 and step.event is :arrival(_, message) { triggers.push(message) }
+  var latest: Event? = none, triggers = List<Message>()
+  _ = run(scenario, (_, sight) => match sight {
+    :event(event) => latest = event
+    :answer(actions) => for action in actions {
+      if action.seal_begun() == 0 and latest is some(:arrival(_, message)) {
+        triggers.push(message)
+      }
     }
   })
 

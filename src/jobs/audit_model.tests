@@ -44,7 +44,7 @@ fn Transcript.cause(self, block: Block) -> Column {
 // Returns the columns that have any blocks.
 fn check_audit(scenario: Scenario) -> List<Column> {
   var audit = Audit(scenario.job.readers), used = List<Column>()
-  expect run(scenario, step => audit.see(step)) == run(scenario, _ => {})
+  expect run(scenario, (_, sight) => audit.see(sight)) == run(scenario, (_, _) => {})
 
   transcript = transcribe(scenario)
   for reader, pickup in transcript.pickups {

@@ -21,8 +21,8 @@ fn Scenario.without_merging(self) -> Scenario {
 
 // Returns the attempts that both runs accept.
 fn check_one_answer(scenario: Scenario) -> Accepted {
-  merged = run(scenario, _ => {})
-  unmerged = run(scenario.without_merging(), _ => {})
+  merged = run(scenario, (_, _) => {})
+  unmerged = run(scenario.without_merging(), (_, _) => {})
   expect merged.accepted == unmerged.accepted and merged.totals == unmerged.totals
   expect merged.attempts == unmerged.attempts
   merged.accepted

@@ -127,16 +127,17 @@ fn Census.check(self, outcome: Outcome) {
 
 // Runs the job, and checks its rules along the way and at the end.
 pub fn run_checked(scenario: Scenario) -> Outcome {
-  var witness = Witness {}, outages = Downtimes { scenario }
+  var witness = Witness {}, downtimes = Downtimes { scenario }
   var census = Census {}
-  outcome = run(scenario, step => {
-    witness.see(step.event)
-    outages.see(step.at, step.event)
-    census.see(step.event)
+  outcome = run(scenario, (now, sight) => {
+    :event(event) = sight else return
+    witness.see(event)
+    downtimes.see(now, event)
+    census.see(event)
   })
 
   census.check(outcome)
-  expect outcome.merger_crashes == outages.count
+  expect outcome.merger_crashes == downtimes.count
 
   var totals = List.filled(scenario.job.readers, 0)
   expect witness.first_finished.size == scenario.job.producers

@@ -67,7 +67,7 @@ test "every rule holds when mergers crash during writes, seals and fetches" {
 
 test "every rule holds under any mix of faults, and a seed repeats its run" (drawn: DrawnJob) {
   scenario = drawn.unscripted()
-  expect run_checked(scenario) == run(scenario, _ => {})
+  expect run_checked(scenario) == run(scenario, (_, _) => {})
 }
 
 test "every rule holds under any script, and the totals are the accepted attempts' minutes" (
