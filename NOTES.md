@@ -23,8 +23,8 @@
 ## Other rules
 
 ### Producers and readers
-- Each reader totals one title. Reader `r` uses merger `r % mergers`, and attempt `n` of producer `p`
-  runs on worker `(p + n) % workers`.
+- Reader `r` uses merger `r % mergers`, and attempt `n` of producer `p` runs on worker
+  `(p + n) % workers`.
 - Up to four producers, and later four readers, run at once for each worker. No reader starts until
   every producer has an accepted attempt, and each has up to four fetches in flight.
 - An attempt takes 1 to 3 s, unless it straggles or a script gives its time. If a producer has no
@@ -75,14 +75,12 @@
   still erases what wasn't on disk, and one that's due after the job's end never happens.
 
 ### The report and the audit
-- All of a producer's attempts but the accepted one count as superseded, even those that died.
 - A producer's second block for a file is refused, even if the first was from a superseded attempt.
   The report calls that push "repeated", or "too late" if the file had begun to seal.
 - The report's "lost" messages include those that found their merger down. Such a push isn't in the
   "Pushes" row, which has only those that a merger received. Each copy of a duplicated message counts
   as lost or late by itself.
 - "Disk reads saved" compares two simulated runs of the same seed and fault rates, so it includes
-  repeated reads, and can be negative. The rest of the report is about the run with mergers, apart
-  from the "Without merging" column.
+  repeated reads, and can be negative.
 - The audit goes by the first start that reached a reader, even if a later one had a list of contents.
   A block counts as `merged` if its chunk came before its original, even after the reader gave up.

@@ -1,16 +1,39 @@
 # premerge
 
-Simulates a job that totals viewing minutes. Thousands of producers each make a tiny block for every
-reader, and push it ahead to a merger near that reader. Each reader then fetches a few merged chunks
-and the leftover originals, in place of thousands of blocks. Meanwhile messages are lost, repeated
-and delayed, attempts stall or die, and mergers crash.
+premerge simulates a job that totals a streaming service's viewing minutes, and reports how many disk
+reads are saved by merging the job's small pieces before they're picked up. Meanwhile messages are
+lost, repeated and delayed, tasks stall or die, and mergers crash, and still nothing may count twice.
+Use it to try out sizes and fault rates, or to replay an incident and see where every piece went.
+
+## How a job works
+
+Thousands of **producers** each read one part of the viewing log, and make a tiny **block** of minutes
+for every **reader**. Each reader totals one title, so it needs one block from every producer. Fetching
+those one by one would take a disk read for each.
+
+Producers run on **workers**, and each run of one is an **attempt**. If an attempt is slow or dies, the
+**coordinator** starts another. The first of them to report that it has finished is **accepted**, and
+the others are **superseded**. Only the accepted attempt's blocks may count. Attempts are numbered from
+0, and `3.1` means producer 3's attempt 1.
+
+A worker keeps the **original** of each block, and also **pushes** a copy to a **merger** near that
+block's reader. The merger appends it to the reader's **file**, which is written and read in **chunks**
+of 32 blocks by default. Once the file has a block from every producer, or the coordinator has stopped
+waiting for late pushes, the merger **seals** it. A sealed file never changes, and its **list of
+contents** says which attempts are in each chunk.
+
+The reader then fetches those chunks, and the originals of any blocks that they lack. If a chunk holds
+a block from a superseded attempt, the reader **bypasses** that whole chunk and fetches originals
+instead.
 
 ## Running it
+
+Build the program and run it from the project's top folder:
 
     stet build
     tmp/main
 
-That runs 2,000 producers and 100 readers, once with mergers and once without, and prints:
+That runs a job of 2,000 producers and 100 readers, once with mergers and once without, and prints:
 
     Attempts  2,000 accepted, 52 superseded
     Messages  276,821 sent, 5,535 lost, 2,672 duplicated, 2,836 late
@@ -29,8 +52,12 @@ That runs 2,000 producers and 100 readers, once with mergers and once without, a
     Viewing minutes: 60,283,905
     Disk reads saved: 171,996 (84.2%)
 
+The first seven rows say what happened in the run with mergers, and the table compares the two runs.
+
 Merging never changes the answer. A job accepts the attempts that it does with `--mergers 0`, and so
-has the same totals, whatever its mergers, chunks, seal wait, sweep, crashes and scripted pushes.
+has the same totals, whatever its mergers, chunks, seal wait, sweep, crashes and scripted pushes. You
+can check that by adding `--mergers 0`. **Take any `crash` lines out of your script first,** or it's
+refused, since that job has no merger to crash.
 
 The same options always give the same run. `--help` lists the sizes and fault rates that you can set.
 
@@ -39,17 +66,26 @@ The same options always give the same run. `--help` lists the sizes and fault ra
     tmp/main --crash-rate 1e9 --downtime 24h   # every merger dies
     tmp/main --producers 4 --readers 1 --chunk-size 2 --task-failures 20 --seed 23 --trace
 
-The last one prints every message of a small job in which a chunk is bypassed. There, `3.1` is
-producer 3's attempt 1. Ten million blocks take about 40 seconds and 1.4 GB.
+The last one prints every message of a small job, in which 3.0 is superseded and its chunk is bypassed.
 
-**A busy merger counts as dead,** so a backlog of writes can waste all the merging. With no faults at
-all, `--workers 100 --readers 400` saves nothing, and its audit only says `no_list`. More mergers, larger
-chunks or a longer wait cure that: `--mergers 20`, `--chunk-size 64` and `--seal-wait 10s` each save over
-96% of that job's reads.
+**Large jobs take time and memory.** `tmp/main --producers 10000 --readers 1000` has ten million blocks,
+and takes about 15 seconds and 1.4 GB. A job is also slow if many readers queue at a few disks, so
+`tmp/main --producers 10 --readers 40000 --workers 10000` takes two or three minutes.
+
+**A busy merger counts as dead,** so a backlog of writes can waste all the merging. This job has no
+faults at all, and saves nothing:
+
+    tmp/main --workers 100 --readers 400 --loss 0 --duplicates 0 --late 0 \
+      --stragglers 0 --task-failures 0 --crash-rate 0
+
+Its audit, which is described below, only says `no_list`. More mergers, larger chunks or a longer wait
+cure that. With any one of `--mergers 20`, `--chunk-size 64` and `--seal-wait 10s` added, it saves over
+96% of its reads.
 
 ## Replaying an incident
 
-`--script FILE` gives a job your own minutes and faults, one instruction to a line, in any order:
+`--script FILE` gives a job your own minutes and faults, one instruction to a line, in any order. To
+try it, save these lines as incident.txt:
 
     minutes 0.0 10 1      # one number for each reader
     takes 0.0 1s          # how long it runs before it pushes
@@ -58,6 +94,10 @@ chunks or a longer wait cure that: `--mergers 20`, `--chunk-size 64` and `--seal
     delay 3.0 to 1 by 1h
     repeat 0.0 to 0 after 200ms
     crash 1 at 5s for 1s  # counted from the job's start
+
+Then replay them in a job that has four producers and two readers:
+
+    tmp/main --producers 4 --readers 2 --chunk-size 2 --script incident.txt
 
 With a script, the six fault rates default to 0, and whatever no line settles follows from the seed
 and the rates. A merger that has a scripted crash has no others. A line about an attempt or a push
@@ -73,8 +113,12 @@ last value.
 
 ## Accounting for every block
 
-`--audit` prints a table in place of the report, with a script or without. For the script above,
-`tmp/main --producers 4 --readers 2 --chunk-size 2 --script incident.txt --audit` prints:
+`--audit` prints a table in place of the report, with a script or without. Once you've saved
+incident.txt as above, run:
+
+    tmp/main --producers 4 --readers 2 --chunk-size 2 --script incident.txt --audit
+
+It prints a row for each reader, and one for all of them:
 
     reader,minutes,merged,no_list,displaced,bypassed,gave_up,lost,late,crash
     0,120,2,0,1,0,0,1,0,0
@@ -87,15 +131,16 @@ original is under the first of these that fits:
 | Column | Cause |
 |-|-|
 | `no_list` | The reader started without a list of contents, as with `--mergers 0`. |
-| `displaced` | The list has another attempt of that producer, or one was swept out of the listed file. |
+| `displaced` | The list has another attempt of that producer, or `--sweep` took one out of the listed file. |
 | `bypassed` | The block is listed in a bypassed chunk. |
-| `gave_up` | It's listed in a usable chunk. |
+| `gave_up` | It's listed in a usable chunk, but the reader gave up on its merger. |
 | `lost` | The network lost its push. Finding the merger down isn't this. |
 | `late` | No copy had reached the merger, up or down, when the file last began to seal. |
-| `crash` | Any other, such as one that a crash erased. |
+| `crash` | None of those fits, as when a crash erased it. |
 
-The default job's last row is `all,60283905,173828,0,634,19544,0,944,0,5050`, so most of its
-originals were in bypassed chunks. An audit takes about half as much memory again as a report.
+The last row of `tmp/main --audit` is `all,60283905,173828,0,634,19544,0,944,0,5050`, so most of the
+default job's originals were in bypassed chunks. An audit takes about half as much memory again as a
+report.
 
 ## Sweeping out superseded blocks
 
@@ -105,7 +150,7 @@ disk operation. With chunks of 3 and 1.0 superseded, `[0.0 1.0 2.0][3.0]` become
 which is what the trace shows. Producer 1's accepted block is still fetched as an original, and the
 swept one still counts as "merged" among the pushes.
 
-The default job then bypasses no chunk, and saves 93.7% of its disk reads in place of 84.2%.
+`tmp/main --sweep` bypasses no chunk, and saves 93.7% of its disk reads in place of 84.2%.
 
 To see what the sweep did, run a job with it and without. Until either run ends, each push arrives at
 the same time in both, and is taken in both or refused in both. **The one exception** is that a merger
@@ -116,7 +161,7 @@ chunks after a sweep, so the crash may find other writes unfinished.
 producer seals itself, and doesn't wait for the sweep's messages, even if they're lost. If it's sealed
 before its merger hears which attempts were accepted, its spoiled chunks are bypassed as usual. That's
 common when no push is lost. It also happens at the default rates in smaller jobs:
-`--producers 200 --sweep` bypasses 64 chunks.
+`tmp/main --producers 200 --sweep` bypasses 64 chunks.
 
 ## The nodes
 
@@ -128,13 +173,27 @@ common when no push is lost. It also happens at the default rates in smaller job
 | Reader | src/reader.stet | Plans its fetches from the file's list of contents, and uses originals if its merger goes silent. |
 
 src/protocol.stet has their messages, and src/simulation.stet runs them on a simulated clock, network
-and disks. src/script.stet holds a script, and src/audit.stet watches a run's events, which it can't
-change. NOTES.md has the timings and the smaller rules.
+and disks. All that's random comes from src/streams.stet. src/script.stet holds a script, and
+src/audit.stet watches a run, which it can't change. NOTES.md has the rules that must always hold, the
+timings and the smaller rules.
+
+Each module's own tests are beside it. Those in src/jobs/ run whole jobs, and those in src/command/ run
+the command. test/run.sh runs the built program on jobs of real size. To check a change, run
+`stet prove --thorough`, and then `stet test --thorough --scripts`.
 
 ## What's proved, and what's tested
 
-The proofs are about single nodes and their parts. None is about a whole running job, or about how
-many reads are saved.
+In short, these things are proved of each node by itself, for any messages in any order, as long as it
+doesn't panic:
+- A reader reports a total only when it has counted exactly one block from each accepted attempt.
+- A reader never asks for a chunk that's listed with a superseded attempt.
+- A sealed file never changes, and its list of contents is exact.
+- The coordinator never replaces an accepted attempt.
+- A sweep takes out no block of the attempts that its merger was told to keep.
+
+No proof is about a whole running job. That jobs finish, that merging changes no total, and how many
+reads are saved are only tested. Every run also checks its own totals against the viewing log. The rest
+of this section has the details.
 
 **Checked on every run.** Every reader has a total, which equals a direct sum of the accepted attempts
 from the viewing log, with any scripted minutes. The program panics if not. The check itself is only

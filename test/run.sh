@@ -65,11 +65,16 @@ expect_line swept 'Disk reads saved: 191,427 \(93.7%\)'
 expect_line small 'Chunks +628 usable, 64 bypassed'
 
 # It also warns that a busy merger counts as dead, and gives three cures.
-: > no_faults
-"$PROGRAM" --workers 100 --readers 400 --script no_faults --audit > busy
-expect_line busy 'all,[0-9]+,0,800000,0,0,0,0,0,0'
+busy_job() {
+  "$PROGRAM" --workers 100 --readers 400 --loss 0 --duplicates 0 --late 0 \
+    --stragglers 0 --task-failures 0 --crash-rate 0 "$@"
+}
+busy_job > busy
+expect_line busy 'Disk reads saved: 0 \(0.0%\)'
+busy_job --audit > busy_audit
+expect_line busy_audit 'all,[0-9]+,0,800000,0,0,0,0,0,0'
 for cure in --mergers=20 --chunk-size=64 --seal-wait=10s; do
-  "$PROGRAM" --workers 100 --readers 400 --script no_faults "$cure" --audit > cured
+  busy_job "$cure" --audit > cured
   expect_line cured 'all,[0-9]+,800000,0,0,0,0,0,0,0'
 done
 

@@ -7,6 +7,23 @@ with scenarios
 const drawn_job = "--producers 200 --readers 3 --mergers 2 --chunk-size 8 --seal-wait 0s"
   + " --loss 1 --late 20 --task-failures 3"
 
+test "the incident in README.md has the audit that's shown there" {
+  text = """
+    minutes 0.0 10 1      # one number for each reader
+    takes 0.0 1s          # how long it runs before it pushes
+    dies 1.0 after 1      # it pushes for the first reader, and never reports
+    lose 2.0 to 0         # the network loses the push for reader 0
+    delay 3.0 to 1 by 1h
+    repeat 0.0 to 0 after 200ms
+    crash 1 at 5s for 1s  # counted from the job's start
+    """
+  expect replay("--producers 4 --readers 2 --chunk-size 2 --audit", text) == audit_table([
+    "0,120,2,0,1,0,0,1,0,0",
+    "1,1149,3,0,0,0,0,0,1,0",
+    "all,1269,5,0,1,0,0,1,1,0",
+  ])
+}
+
 test "an audit tells a lost push from a late one" {
   text = """
     # One push is lost, one is sent twice, and two are held up.
